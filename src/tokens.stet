@@ -37,8 +37,8 @@ pub fn token_at(line: [u8], at: Size, in_type: Bool) -> Token {
     [':', ':', ..] => (:joiner, 2)
     ['.', ..] => (:joiner, 1)
     [',', ..] => (:comma, 1)
-    ['-' | '=', '>', ..] | ['<', '<' | '=', ..] | ['<', ' ', ..] if not is_padded(line, at) =>
-      (:other, 2)
+    ['-' | '=', '>', ..] | ['<', '=', ..] | ['<', '<', ' ' | '=' | '0'..='9', ..] => (:other, 2)
+    ['<', ' ', ..] if at == 0 or not is_word_byte(line[at - 1]) => (:other, 1)  // as in `a < b`
     ['<' | '[' | '(' | '{', ..] => (:opener, 1)
     ['>' | ']' | ')' | '}', ..] => (:closer, 1)
     ['"' | '\'', ..] if in_type and may_start_literal(line, at) and literal_size(rest) is some(n) =>
@@ -51,11 +51,6 @@ pub fn token_at(line: [u8], at: Size, in_type: Bool) -> Token {
   }
 
   Token { kind, end: at + size }
-}
-
-// Tells the bracket in `vector< int >` from the comparison in `a < b`.
-fn is_padded(line: [u8], at: Size) -> Bool {
-  at > 0 and is_word_byte(line[at - 1]) and line[at..].starts_with("< ")
 }
 
 fn may_start_literal(line: [u8], at: Size) -> Bool { at == 0 or before_literal.has(line[at - 1]) }

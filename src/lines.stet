@@ -1,0 +1,141 @@
+// Recognizes the kinds of line that compilers and build tools print.
+import ./tokens
+
+pub type Role =
+  | headline  // begins an error or a warning
+  | lead_in   // gives the context of the next headline or note, as "In function ‘f’:" does
+  | excerpt   // quotes source code, or underlines it
+  | label     // is drawn under an excerpt, in its margin, and may name types
+  | progress  // comes from the build tool
+  | detail    // anything else, such as a note
+
+const blanks = ascii_set(" \t")
+const digits = ascii_set("0123456789")
+const position_bytes = ascii_set("0123456789:")
+const msvc_position_bytes = ascii_set("0123456789,")
+const counter_bytes = ascii_set("0123456789 %/")
+const underline_bytes = ascii_set("^~ \t")
+
+pub fn role_of(raw_line: [u8]) -> Role {
+  plain = tokens.without_colors(raw_line)
+  line = plain.trim_end()
+  if has_line_number_margin(line) or is_underline(line) { return :excerpt }
+  if line.trim_start().starts_with("|") { return :label }
+
+  location_end = location_size(line)
+  message = line[location_end..]
+  if role_by_severity(message) is some(role) { return role }
+  if is_lead_in(line, location_end) { return :lead_in }
+  if is_progress(line) { return :progress }
+
+  // Go's compiler and the linker don't say "error".
+  if location_end > 0 and not blanks.has(line[0]) { return :headline }
+  if message.contains(": undefined reference to ") { :headline } else { :detail }
+}
+
+// Matches `  12 | code`, and the `12 + code` or `+++ |+code` of a suggested edit.
+fn has_line_number_margin(line: [u8]) -> Bool {
+  text = line.trim_start()
+  number_end = text.skip(0, digits)
+  if number_end == 0 { return text.starts_with("+++ |") }
+  text[number_end..].trim_start() is ['|', ..] | ['+' | '-' | '~', ' ', ..]
+}
+
+fn is_underline(line: [u8]) -> Bool {
+  not line.is_empty() and line.skip(0, underline_bytes) == line.size
+}
+
+// Looks for a field such as `fatal error:`, `error[E0308]:` or `note:` ahead of the first quote.
+fn role_by_severity(message: [u8]) -> Role? {
+  fields = before_types(message).split_bytes(": ")
+  for field in fields[..fields.size - 1] {
+    words = field.words_n(4)
+    if words.size > 3 { continue }
+    for word in words {
+      (severity, _) = word.cut('[')
+      if is_any_of(severity, ["error", "warning"]) { return :headline }
+      if is_any_of(severity, ["note", "help"]) { return :detail }
+    }
+  }
+
+  none
+}
+
+fn before_types(line: [u8]) -> [u8] {
+  for at, byte in line {
+    if is_quote(line[at..]) or byte == '<' { return line[..at] }
+  }
+
+  line
+}
+
+fn is_quote(text: [u8]) -> Bool {
+  text is ['\'' | '"' | '`', ..] or tokens.quote_size(text) is not none
+}
+
+pub fn is_any_of(word: [u8], choices: [Str]) -> Bool {
+  choices.any(choice => word.equals_no_case_ascii(choice))
+}
+
+fn is_lead_in(line: [u8], location_end: Size) -> Bool {
+  if line.starts_with("In ") { return true }
+
+  // GCC indents the message of a context line, as in `a.cpp:5:6:   required from here`.
+  if location_end > 0 and line[location_end..].starts_with("  ") { return true }
+  if location_end > 0 and line.trim_start().starts_with("from ") { return true }
+  if line.trim_start().starts_with("inlined from ") { return true }
+
+  sentence = before_types(line)
+  [": In ", ": in function ", ": At global scope", ": At top level"].any(s => sentence.contains(s))
+}
+
+// Matches `[ 50%] …`, `[3/10] …`, `make[1]: …`, Cargo's status and the echo of a compile command.
+fn is_progress(line: [u8]) -> Bool {
+  if line is ['[', ..] and line.get(line.skip(1, counter_bytes)) == ']' { return true }
+
+  first_word = line.words().first() else return false
+  (tool, _) = first_word.trim_end_chars(":").cut('[')
+  if is_any_of(tool, ["make", "gmake", "ninja", "Compiling", "Checking"]) { return true }
+  not blanks.has(line[0]) and location_size(line) == 0 and line.contains(" -o ")
+}
+
+// Returns the size of a leading `a.cpp:3:5:` or `a.cpp(3,5):`, along with any words before it,
+// or 0. That covers a file name with spaces or brackets in it.
+fn location_size(line: [u8]) -> Size {
+  var at = 0
+  while at < line.size {
+    match line[at..] {
+      [':', ' ', ..] => break
+      [':', '0'..='9', ..] => {
+        at = line.skip(at, position_bytes)
+        if line[at - 1] == ':' or line[at..].starts_with(" - ") { return at }
+        if line[at..] is [] | [',' | '\r' | '\n' | 0x1b, ..] { return at }
+      }
+      ['(', '0'..='9', ..] => {
+        at = line.skip(at + 1, msvc_position_bytes)
+        if line[at..].starts_with("):") { return at + 2 }
+      }
+      _ if is_quote(line[at..]) => break
+      _ => at += 1
+    }
+  }
+
+  0
+}
+
+// Returns the position from which types may be shortened, or none if the whole line has to stay.
+pub fn message_start(line: [u8], next_line: [u8]) -> Size? {
+  if is_underlined_by(next_line) { return none }
+
+  match role_of(line) {
+    :excerpt | :progress => none
+    // Shortening any label but the last would move the ones after it.
+    :label => line.trim_end().find_last_bytes("  ") else 0
+    :headline | :lead_in | :detail => location_size(line)
+  }
+}
+
+// Some compilers print source code with no margin, so that only the next line gives it away.
+fn is_underlined_by(next_line: [u8]) -> Bool {
+  is_underline(tokens.without_colors(next_line).trim_end())
+}

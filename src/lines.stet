@@ -124,10 +124,10 @@ fn location_size(line: [u8]) -> Size {
 }
 
 // Returns the position from which types may be shortened, or none if the whole line has to stay.
-pub fn message_start(line: [u8], next_line: [u8]) -> Size? {
+pub fn message_start(line: [u8], role: Role, next_line: [u8]) -> Size? {
   if is_underlined_by(next_line) { return none }
 
-  match role_of(line) {
+  match role {
     :excerpt | :progress => none
     // Shortening any label but the last would move the ones after it.
     :label => line.trim_end().find_last_bytes("  ") else 0

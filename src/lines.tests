@@ -48,7 +48,9 @@ test "excerpts, labels and progress" {
   all_are(:progress, ["[ 50%] Building", "[3/10] c++", "make[1]: Leaving", "g++ -c a.cpp -o a.o"])
 }
 
-fn message(line: Str, next_line: Str = "") -> Str? { line[try message_start(line, next_line)..] }
+fn message(line: Str, next_line: Str = "") -> Str? {
+  line[try message_start(line, role_of(line), next_line)..]
+}
 
 test "locations and source code are left out of a message" {
   expect message("my dir<1> x/a.cpp:3:5: error: A<B>") == " error: A<B>"

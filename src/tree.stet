@@ -46,7 +46,13 @@ pub fn Tree.gaps(self, span: Span, inner: [Id]) -> List<Span> {
   gaps
 }
 
-pub fn Tree.add_group(edit self, kind: Kind, head: Span, end: Size, take arguments: List<Id>) -> Id {
+pub fn Tree.add_group(
+  edit self,
+  kind: Kind,
+  head: Span,
+  end: Size,
+  take arguments: List<Id>,
+) -> Id {
   @add(kind, Span { start: head.start, end }, head, arguments)
 }
 
@@ -54,8 +60,8 @@ pub fn Tree.add_phrase(edit self, span: Span, take inner: List<Id>) -> Id {
   @add(:phrase, span, Span { start: span.start, end: span.start }, inner)
 }
 
-// A key holds a child's id in place of its text, so each byte of a name is hashed once, however deep
-// it is. No name has a line break, so that can set the parts of a key apart.
+// A key holds a child's id in place of its text, so each byte of a name is hashed once, however
+// deep it is. No name has a line break, so that can set the parts of a key apart.
 fn Tree.add(edit self, kind: Kind, span: Span, head: Span, take children: List<Id>) -> Id {
   var spelling_key = List<u8>(), shape_key = List<u8>()
   spelling_key.reserve(64)

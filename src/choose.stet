@@ -1,0 +1,65 @@
+// Decides which pieces deserve an alias. This only affects how well an error reads.
+import ./tokens { Span }
+import ./tree { Id, Tree }
+
+// A shorter piece is quicker to read than to look up.
+const min_width = 20
+const alias_width = 2
+
+// Only the first node with each spelling has a meaningful entry.
+pub type Choice { is_chosen: List<Bool> }
+
+// `shown` lists the outermost pieces of the output, once for each time that they appear.
+pub fn aliases_for(tree: Tree, shown: [Id]) -> Choice {
+  uses = count_uses(tree, shown)
+  var is_chosen = List.filled(tree.nodes.size, false), widths = List.filled(tree.nodes.size, 0)
+  for id, node in tree.nodes {
+    if uses[id] == 0 { continue }
+
+    // A piece is measured as it would be shown, with the aliases of its own parts.
+    var width = node.span.size()
+    for child in node.children {
+      width += widths[tree.nodes[child].spelling] - tree.nodes[child].span.size()
+    }
+
+    is_chosen[id] = uses[id] > 1 and width >= min_width
+    widths[id] = if is_chosen[id] { alias_width } else { width }
+  }
+
+  Choice { is_chosen }
+}
+
+// Counts how often each spelling would appear if every recurring piece were written out just once.
+// So a part that only recurs inside a larger recurring piece gets no alias of its own.
+fn count_uses(tree: Tree, shown: [Id]) -> List<Int> {
+  var uses = List.filled(tree.nodes.size, 0)
+  tree.walk(shown, id => {
+    spelling = tree.nodes[id].spelling
+    uses[spelling] += 1
+    uses[spelling] == 1
+  })
+
+  uses
+}
+
+// Lists the chosen pieces, each after those that are inside it.
+pub fn Choice.pieces(self) -> List<Id> {
+  var pieces = List<Id>()
+  for id, is_chosen in @is_chosen {
+    if is_chosen { pieces.push(id) }
+  }
+
+  pieces
+}
+
+// Finds the outermost chosen pieces at or below `roots`.
+pub fn Choice.spans_in(self, tree: Tree, roots: [Id]) -> List<Span> {
+  var spans = List<Span>()
+  tree.walk(roots, id => {
+    is_chosen = @is_chosen[tree.nodes[id].spelling]
+    if is_chosen { spans.push(tree.nodes[id].span) }
+    not is_chosen
+  })
+
+  spans
+}

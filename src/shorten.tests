@@ -1,0 +1,62 @@
+// Multi-line strings have no final line break, so these also show that none is needed.
+fn shortened(text: Str) -> Text { error(text).utf8_lossy() }
+
+test "recurring pieces get aliases, and the inner ones come first" {
+  input = """
+    a.cpp:1:2: error: no call to ‘f(std::map<std::basic_string<char>, Widget, Order>&)’
+    a.cpp:3:4: note: see ‘std::map<std::basic_string<char>, Widget, Order>::at(key)’
+    a.cpp:5:6: note: and ‘Box<std::basic_string<char> >’
+    """
+  expect shortened(input) == """
+    let $1 = std::basic_string<char>
+    let $2 = std::map<$1, Widget, Order>
+    a.cpp:1:2: error: no call to ‘f($2&)’
+    a.cpp:3:4: note: see ‘$2::at(key)’
+    a.cpp:5:6: note: and ‘Box<$1 >’
+    """
+}
+
+test "a part that only recurs inside another alias gets none" {
+  expect shortened("Outer<std::basic_string<char>> Outer<std::basic_string<char>>")
+    == "let $1 = Outer<std::basic_string<char>>\n$1 $1"
+}
+
+test "a long argument needs no brackets to get an alias" {
+  expect shortened("A<some::long_namespace::Widget> B<some::long_namespace::Widget>")
+    == "let $1 = some::long_namespace::Widget\nA<$1> B<$1>"
+}
+
+test "short or lone names stay" {
+  text = "a.cpp:1: error: vector<int>, vector<int> and std::vector<std::basic_string<char> >\n"
+  expect shortened(text) == text
+}
+
+test "locations, source code and broken names stay, even if they look like an aliased type" {
+  input = """
+    a_long_template<char> x/a.cpp:1:2: error: a_long_template<char> in a_long_template<char>.h
+        1 | a_long_template<char> x;
+          | ^~~~ a_long_template<char>
+    a_long_template<char> y;
+    ^
+    note: a_long_template<char
+    """
+  expect shortened(input) == """
+    let $1 = a_long_template<char>
+    a_long_template<char> x/a.cpp:1:2: error: $1 in a_long_template<char>.h
+        1 | a_long_template<char> x;
+          | ^~~~ $1
+    a_long_template<char> y;
+    ^
+    note: a_long_template<char
+    """
+}
+
+test "an alias never looks like the error's own text" {
+  expect shortened("Main$1: a_long_template<char> a_long_template<char> a_long_template<char>2")
+    == "let $$1 = a_long_template<char>\nMain$1: $$1 $$1 a_long_template<char>2"
+}
+
+test "colors and CR LF survive" {
+  expect shortened("\u{1b}[01ma_long_template<char>\u{1b}[m\u{1b}[Ka_long_template<char>\r\n")
+    == "let $1 = a_long_template<char>\r\n\u{1b}[01m$1\u{1b}[m\u{1b}[K$1\r\n"
+}

@@ -26,6 +26,8 @@ pub data BadLine { number: Int, problem: Problem }
 
 pub fn Table.new() -> Table { Table {} }
 
+pub fn Table.is_empty(self) -> Bool { @templates.is_empty() }
+
 pub fn Table.add_lines(edit self, text: [u8]) {
   for index, raw_line in (text.strip_prefix("\u{feff}") else text).lines() {
     line = raw_line.trim()

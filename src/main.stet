@@ -1,17 +1,19 @@
-// typetrim [FILE]
+// typetrim [--defaults TABLE]... [FILE]
 //
 // Copies a build log to standard output, an error at a time, with its type names shortened.
 import cli
 import io
+import ./defaults { Table }
 import ./shorten
 import ./splitter { Splitter }
 
 // Shortens the nested type names in a compiler's errors.
 data Options {
-  file: cli.FileOrDash?,  // the build log, or standard input if there's none
+  defaults: List<cli.File>,  // remove the default arguments that TABLE lists
+  file: cli.FileOrDash?,     // the build log, or standard input if there's none
 }
 
-Options is cli.Cli { file as "FILE" }
+Options is cli.Cli { defaults as "-d --defaults TABLE", file as "FILE" }
 
 // A Reader's own lines would lose their endings, which have to come out as they went in.
 fn each_whole_line(edit input: io.Reader, handle: fn([u8]) fails io.Error) {
@@ -29,21 +31,32 @@ fn each_whole_line(edit input: io.Reader, handle: fn([u8]) fails io.Error) {
   if not line.is_empty() { handle(line) }
 }
 
-fn filter(take input: io.Reader) {
+fn filter(take input: io.Reader, known: Table) {
   var errors = Splitter.new()
   io.with_stdout(print => {
     each_whole_line(edit input, line => {
       finished = errors.push(line)
-      if not finished.is_empty() { print(shorten.error(finished)) }
+      if not finished.is_empty() { print(shorten.error(finished, known)) }
     })
 
-    print(shorten.error(errors.held))
+    print(shorten.error(errors.held, known))
   })
 }
 
 fn main() -> u8 {
   options = cli.read<Options>("typetrim") catch e { return cli.report(e) }
-  filter(io.reader_or_stdin(options.file?.path())) catch e { return io.report(2, "typetrim: {e}") }
+
+  var known = Table.new()
+  for file in options.defaults {
+    text = io.reader(file.path()).read_all() catch e { return io.report(2, "typetrim: {e}") }
+    known.add_lines(text) catch bad {
+      return io.report(2, "typetrim: {file}:{bad.number}: {bad.problem.message}")
+    }
+  }
+
+  filter(io.reader_or_stdin(options.file?.path()), known) catch e {
+    return io.report(2, "typetrim: {e}")
+  }
 
   0
 }

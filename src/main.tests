@@ -17,8 +17,16 @@ const shortened_log = """
   a.cpp:3: note: $1 a_long_template<char>
   """
 
+const cpp_table: Str = embed "../tables/cpp.txt"
+const rust_table: Str = embed "../tables/rust.txt"
+
 fn with_tool(scene: fn()) {
-  scenarios.run(main, autostart: false, files: [("log", log)], scene)
+  scenarios.run(
+    main,
+    autostart: false,
+    files: [("log", log), ("cpp", cpp_table), ("rust", rust_table), ("bad", "# ok\na<T, T>")],
+    scene,
+  )
 }
 
 test "each error has its own aliases, from a file or from standard input" with scenarios {
@@ -45,5 +53,24 @@ test "a reader that goes away ends the tool with 141" with scenarios {
     process = start_command("log")
     process.close_output()
     expect process.wait_for_exit(1m) == 141
+  })
+}
+
+test "defaults come from every table that's supplied, and from nowhere else" with scenarios {
+  input = "std::vector<int, std::allocator<int> > Vec<u8, Global>"
+  with_tool(() => {
+    expect run_command("--defaults cpp -d rust", input: input).stdout == "std::vector<int> Vec<u8>"
+    expect run_command("", input: input).stdout == input
+  })
+}
+
+test "a missing or bad table exits with 2, before any output" with scenarios {
+  with_tool(() => {
+    expect run_command("-d x log")
+      == CommandResult { exit_code: 2, stderr: "typetrim: \"x\": no such file or folder\n" }
+    expect run_command("-d bad log") == CommandResult {
+      exit_code: 2,
+      stderr: "typetrim: bad:2: two parameters have the same name\n",
+    }
   })
 }

@@ -1,11 +1,19 @@
 // Rewrites one error.
 import ./aliases { Aliases }
 import ./choose
-import ./message
+import ./defaults { Table }
+import ./message { Message }
+import ./omit
 import ./tokens { Span }
 
-pub fn error(text: [u8]) -> List<u8> {
+pub fn error(text: [u8], known: Table) -> List<u8> {
   parsed = message.read(text)
+  shorter = omit.without_defaults(parsed, known) else return with_aliases(parsed)
+  with_aliases(message.read(shorter))
+}
+
+fn with_aliases(parsed: Message) -> List<u8> {
+  text = parsed.tree.text
   names = parsed.names()
   choice = choose.aliases_for(parsed.tree, names)
 

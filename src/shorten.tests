@@ -1,5 +1,5 @@
 // Multi-line strings have no final line break, so these also show that none is needed.
-fn shortened(text: Str) -> Text { error(text).utf8_lossy() }
+fn shortened(text: Str) -> Text { error(text, Table.new()).utf8_lossy() }
 
 test "recurring pieces get aliases, and the inner ones come first" {
   input = """

@@ -1,0 +1,29 @@
+fn omitted(text: Str) -> Text {
+  var known = Table.new()
+  known.add_lines("vec<T, A = alloc<T>>\nvec<T, A = Global>\nless<T = void>\nstr<C, T = a, U = b>")
+  (without_defaults(message.read(text), known) else text.bytes).utf8_lossy()
+}
+
+test "defaults go at every level" {
+  expect omitted("‘vec<vec<int, alloc<int> >, alloc<vec<int, alloc<int> > > >&’")
+    == "‘vec<vec<int> >&’"
+  expect omitted("f(set<x, less<void>>, vec<vec<u8, Global>, Global>)")
+    == "f(set<x, less<>>, vec<vec<u8>>)"
+  expect omitted("vec<int,alloc<int>> vec<int, alloc<int> >") == "vec<int> vec<int>"
+}
+
+test "a name keeps its defaults if another type already looks like that" {
+  expect omitted("vec<int, Global>\nnote: A<vec<int >> vec<u8, Global>")
+    == "vec<int, Global>\nnote: A<vec<int >> vec<u8>"
+  expect omitted("less<void> less< >") == "less<void> less< >"
+}
+
+test "only one of two types gets a short form that both could have" {
+  expect omitted("vec<int, Global> vec<int, alloc<int>>") == "vec<int> vec<int, alloc<int>>"
+  expect omitted("A<str<c, a, b>> A<str<c, a>>") == "A<str<c>> A<str<c, a>>"
+}
+
+test "members, file names and source code keep theirs" {
+  text = "A<B>::vec<int, Global> vec<int, Global>.h\n 1 | vec<int, Global>"
+  expect omitted(text) == text
+}

@@ -73,7 +73,7 @@ fn is_quote(text: [u8]) -> Bool {
   text is ['\'' | '"' | '`', ..] or tokens.quote_size(text) is not none
 }
 
-pub fn is_any_of(word: [u8], choices: [Str]) -> Bool {
+fn is_any_of(word: [u8], choices: [Str]) -> Bool {
   choices.any(choice => word.equals_no_case_ascii(choice))
 }
 

@@ -1,0 +1,37 @@
+fn compared(text: Str) -> List<Text> {
+  parsed = message.read(text)
+  find(parsed).map(found => "{side(parsed.tree, found.left)} | {side(parsed.tree, found.right)}")
+}
+
+fn side(tree: Tree, names: [Id]) -> Text {
+  names.map(id => tree.text_of(id).utf8_lossy()).join(" ")
+}
+
+test "knows how compilers word a comparison" {
+  for text in [
+    "a.cpp:1:2: error: could not convert ‘w’ from ‘A<x>’ to ‘A<y>’",
+    "a.cpp:1:2: error: invalid initialization of reference of type ‘A<x>&’ from expression of type ‘A<y>’",
+    "a.cpp:1:2: error: no match for ‘operator=’ (operand types are ‘A<x>’ and ‘A<y>’)",
+    "a.cpp:1:2: note: deduced conflicting types for parameter 'T' ('A<x>' vs. 'A<y>')",
+    "a.cpp(1): error C2440: 'return': cannot convert from 'A<x>' to 'A<y>'",
+    "D.java:2: error: incompatible types: A<x> cannot be converted to A<y>",
+    "a.ts(1,2): error TS2322: Type 'A<x>' is not assignable to type 'A<y>'.",
+    "  |   ---- ^ \u{1b}[1mexpected `A<x>`, found `A<y>`",
+    "  = note: expected struct `A<x>`\n             found struct `A<y>`",
+    "error: type mismatch;\n found   : A<x>\n required: A<y>",
+    "Expected: A<x>\nActual: A<y>",
+  ] {
+    expect compared(text) == ["A<x> | A<y>"]
+  }
+
+  expect compared("./e.go:3:1: cannot use w (variable of type P[x]) as P[y] value")
+    == ["P[x] | P[y]"]
+  expect compared("no conversion from 'A<s>' (aka 'A<x>') to 'A<t>' (aka 'A<y>')")
+    == ["A<s> A<x> | A<t> A<y>"]
+}
+
+test "other lines compare nothing" {
+  expect compared("a.cpp:1:2:   required from ‘void f(A<x>) [with T = A<y>]’") == []
+  expect compared("note: candidate: ‘std::expected<x> f(A<x>)’ and A<y>") == []
+  expect compared("expected A<x>\nnote: see A<y>\nfound A<z>") == []
+}

@@ -4,13 +4,14 @@ import ./tree { Id, Tree }
 
 // A shorter piece is quicker to read than to look up.
 const min_width = 20
+const min_shared_width = 10  // for what both sides of a comparison have
 const alias_width = 2
 
 // Only the first node with each spelling has a meaningful entry.
 pub type Choice { is_chosen: List<Bool> }
 
 // `shown` lists the outermost pieces of the output, once for each time that they appear.
-pub fn aliases_for(tree: Tree, shown: [Id]) -> Choice {
+pub fn aliases_for(tree: Tree, shown: [Id], shared_spellings: Set<Id>) -> Choice {
   uses = count_uses(tree, shown)
   var is_chosen = List.filled(tree.nodes.size, false), widths = List.filled(tree.nodes.size, 0)
   for id, node in tree.nodes {
@@ -22,7 +23,8 @@ pub fn aliases_for(tree: Tree, shown: [Id]) -> Choice {
       width += widths[tree.nodes[child].spelling] - tree.nodes[child].span.size()
     }
 
-    is_chosen[id] = uses[id] > 1 and width >= min_width
+    limit = if shared_spellings.has(id) { min_shared_width } else { min_width }
+    is_chosen[id] = uses[id] > 1 and width >= limit
     widths[id] = if is_chosen[id] { alias_width } else { width }
   }
 

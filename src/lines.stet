@@ -124,9 +124,7 @@ fn location_size(line: [u8]) -> Size {
 }
 
 // Returns the position from which types may be shortened, or none if the whole line has to stay.
-pub fn message_start(line: [u8], role: Role, next_line: [u8]) -> Size? {
-  if is_underlined_by(next_line) { return none }
-
+pub fn message_start(line: [u8], role: Role) -> Size? {
   match role {
     :excerpt | :progress => none
     // Shortening any label but the last would move the ones after it.
@@ -136,6 +134,10 @@ pub fn message_start(line: [u8], role: Role, next_line: [u8]) -> Size? {
 }
 
 // Some compilers print source code with no margin, so that only the next line gives it away.
+pub fn role_before(line: [u8], next_line: [u8]) -> Role {
+  if is_underlined_by(next_line) { :excerpt } else { role_of(line) }
+}
+
 fn is_underlined_by(next_line: [u8]) -> Bool {
   is_underline(tokens.without_colors(next_line).trim_end())
 }

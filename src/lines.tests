@@ -49,7 +49,7 @@ test "excerpts, labels and progress" {
 }
 
 fn message(line: Str, next_line: Str = "") -> Str? {
-  line[try message_start(line, role_of(line), next_line)..]
+  line[try message_start(line, role_before(line, next_line))..]
 }
 
 test "locations and source code are left out of a message" {

@@ -17,8 +17,8 @@ pub fn read(text: [u8]) -> Message {
   raw_lines = text.split_inclusive('\n')
   for index, line in raw_lines {
     span = Span { start, end: start + line.size }
-    role = lines.role_of(line)
-    names = match lines.message_start(line, role, next_line: raw_lines.get(index + 1) else "") {
+    role = lines.role_before(line, next_line: raw_lines.get(index + 1) else "")
+    names = match lines.message_start(line, role) {
       some(offset) => parse.names_in(edit tree, Span { start: start + offset, end: span.end })
       none => []
     }

@@ -60,3 +60,56 @@ test "colors and CR LF survive" {
   expect shortened("\u{1b}[01ma_long_template<char>\u{1b}[m\u{1b}[Ka_long_template<char>\r\n")
     == "let $1 = a_long_template<char>\r\n\u{1b}[01m$1\u{1b}[m\u{1b}[K$1\r\n"
 }
+
+test "what two compared types share shrinks, and the difference is named after the excerpt" {
+  input = """
+    a.cpp:1:2: error: cannot convert ‘map<std::string, list<pair<Key<int>, long> > >’ to ‘map<std::string, list<pair<Key<int>, int> > >’
+        1 | f(x);
+          |   ^
+    a.cpp:3:4: note: no conversion from ‘map<std::string, list<pair<Key<int>, long> > >’ to ‘map<std::string, list<pair<Key<int>, int> > >’
+    """
+  expect shortened(input) == """
+    let $1 = std::string
+    a.cpp:1:2: error: cannot convert ‘map<$1, list<pair<Key<int>, long> > >’ to ‘map<$1, list<pair<Key<int>, int> > >’
+        1 | f(x);
+          |   ^
+      differs in argument 2 of pair: long vs int
+    a.cpp:3:4: note: no conversion from ‘map<$1, list<pair<Key<int>, long> > >’ to ‘map<$1, list<pair<Key<int>, int> > >’
+    """
+}
+
+test "each difference gets a line, even inside a tuple or a function's type" {
+  input = """
+    note: expected `Map<(Vec<String>, u32), fn(Vec<String>) -> A>`
+             found `Map<(Vec<String>, u64), fn(Vec<String>) -> B>`
+    """
+  expect shortened(input) == """
+    let $1 = Vec<String>
+    note: expected `Map<($1, u32), fn($1) -> A>`
+             found `Map<($1, u64), fn($1) -> B>`
+      differs in argument 1 of Map: u32 vs u64
+      differs in argument 2 of Map: fn($1) -> A vs fn($1) -> B
+    """
+}
+
+test "a long run of shared arguments is one alias, and a missing argument is named" {
+  expect shortened(
+    "expected tuple<int, char, long, bool, x, short>, found tuple<int, char, long, bool, short>\n"
+  ) == """
+    let $1 = int, char, long, bool
+    expected tuple<$1, x, short>, found tuple<$1, short>
+      differs in argument 5 of tuple: x vs (nothing)
+
+    """
+}
+
+test "a type that's only wrapped shrinks inside its wrapper" {
+  expect shortened(
+    "expected Option<HashMap<String, Vec<Widget>>>, found HashMap<String, Vec<Widget>>"
+  ) == "let $1 = HashMap<String, Vec<Widget>>\nexpected Option<$1>, found $1"
+}
+
+test "short types are left to the eye" {
+  text = "expected Pair<std::string, int>, found Pair<std::string, long>"
+  expect shortened(text) == text
+}

@@ -34,6 +34,13 @@ pub fn Tree.text_of(self, id: Id) -> [u8] { @slice(@nodes[id].span) }
 
 pub fn Tree.head_of(self, id: Id) -> [u8] { @slice(@nodes[id].head) }
 
+// Returns the span from the first of these nodes to the last.
+pub fn Tree.span_of(self, ids: [Id]) -> Span {
+  require not ids.is_empty()
+
+  Span { start: @nodes[ids[0]].span.start, end: @nodes[ids[ids.size - 1]].span.end }
+}
+
 // Returns the parts of `span` before, between and after the given nodes.
 pub fn Tree.gaps(self, span: Span, inner: [Id]) -> List<Span> {
   var gaps = List<Span>(), start = span.start

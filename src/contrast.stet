@@ -1,0 +1,236 @@
+// Lines up the two sides of each comparison, to find what they share and where they differ.
+import ./comparisons { Comparison }
+import ./tokens
+import ./tree { Id, Tree }
+
+// Two types that are both shorter than this can be compared at a glance.
+const min_size = 32
+
+// Fewer shared arguments in a row are kept apart, so that the reader can count positions.
+const min_run = 4
+
+// The innermost name that a difference is in, and which of its arguments, counting from 0.
+pub data Place { name: Id, argument: Size }
+
+// One side may be empty, if the other has more arguments.
+pub data Difference { place: Place, left: List<Id>, right: List<Id>, line: Size }
+
+pub type Contrast {
+  // The nodes that no alias may hide, since a difference is in them, each with its parts.
+  opened: Map<Id, List<Id>> = Map(),
+  pub readonly shared_spellings: Set<Id> = Set(),
+  pub readonly differences: List<Difference> = [],
+  reported: Set<Summary> = Set(),
+}
+
+// What a difference says, apart from spacing.
+type Summary { head: List<u8>, argument: Size, left: List<Id>, right: List<Id> }
+
+// A range of a node's children that both sides have.
+type Run { start: Size, end: Size }
+
+type Pair { left: Id, right: Id, place: Place }
+
+pub fn of(edit tree: Tree, found: [Comparison]) -> Contrast {
+  var contrast = Contrast {}
+  for comparison in found {
+    pairs = pairs_by_head(tree, comparison)
+    for pair in pairs { contrast.line_up(edit tree, pair, comparison.last_line) }
+    if pairs.is_empty() { contrast.mark_wrapped(tree, comparison) }
+  }
+
+  contrast
+}
+
+// Pairs the first `vector<` on the left with the first on the right, and so on.
+fn pairs_by_head(tree: Tree, comparison: Comparison) -> List<Pair> {
+  var waiting = Map<List<u8>, List<Id>>(), pairs = List<Pair>()
+  for right in reverse comparison.right {
+    waiting.get_or_insert(tree.head_of(right), []).push(right)
+  }
+
+  for left in comparison.left {
+    if edit waiting.get(tree.head_of(left)) is some(rights) and rights.pop() is some(right) {
+      pairs.push(Pair { left, right, place: Place { name: left, argument: 0 } })
+    }
+  }
+
+  pairs
+}
+
+fn are_short(tree: Tree, ids: [Id]) -> Bool { ids.all(id => tree.nodes[id].span.size() < min_size) }
+
+// Types with different heads differ at the very start, but may still share their contents.
+fn Contrast.mark_wrapped(edit self, tree: Tree, comparison: Comparison) {
+  if are_short(tree, comparison.left) and are_short(tree, comparison.right) { return }
+  @share_contents(tree, comparison.left, comparison.right)
+}
+
+fn Contrast.line_up(edit self, edit tree: Tree, whole: Pair, line: Size) {
+  if are_short(tree, [whole.left, whole.right]) { return }
+
+  var waiting: List<Pair> = [whole]
+  while waiting.pop() is some(pair) {
+    if have_same_shape(tree, pair.left, pair.right) {
+      @share(tree, pair.left)
+    } else if have_same_outline(tree, pair.left, pair.right) {
+      waiting.append(@open_in_step(edit tree, pair).reversed())
+    } else {
+      difference = @open_difference(edit tree, pair, line)
+      @report(tree, difference)
+    }
+  }
+}
+
+// A type can repeat a difference, and a note can repeat a comparison, but one account is enough.
+fn Contrast.report(edit self, tree: Tree, take difference: Difference) {
+  summary = Summary {
+    head: tree.head_of(difference.place.name),
+    argument: difference.place.argument,
+    left: difference.left.map(id => tree.nodes[id].shape),
+    right: difference.right.map(id => tree.nodes[id].shape),
+  }
+
+  if @reported.has(summary) { return }
+
+  @reported.add(summary)
+  @differences.push(difference)
+}
+
+fn have_same_shape(tree: Tree, left: Id, right: Id) -> Bool {
+  tree.nodes[left].shape == tree.nodes[right].shape
+}
+
+// Says whether two nodes have the same text around the same number of children.
+fn have_same_outline(tree: Tree, left: Id, right: Id) -> Bool {
+  outline(tree, left) == outline(tree, right)
+}
+
+fn outline(tree: Tree, id: Id) -> List<List<[u8]>> {
+  node = tree.nodes[id]
+  tree.gaps(node.span, node.children).map(gap => tokens.of_type(tree.slice(gap)))
+}
+
+// Opens two nodes with the same outline, and returns the pairs of their children that differ.
+fn Contrast.open_in_step(edit self, edit tree: Tree, pair: Pair) -> List<Pair> {
+  lefts = copy tree.nodes[pair.left].children
+  rights = copy tree.nodes[pair.right].children
+  is_name = tree.nodes[pair.left].kind is :name
+
+  var differing = List<Pair>(), runs = List<Run>(), start = 0
+  for argument, left in lefts {
+    if have_same_shape(tree, left, rights[argument]) { continue }
+
+    place = if is_name { Place { name: pair.left, argument } } else { pair.place }
+    differing.push(Pair { left, right: rights[argument], place })
+    runs.push(Run { start, end: argument })
+    start = argument + 1
+  }
+
+  runs.push(Run { start, end: lefts.size })
+  @open(edit tree, pair.left, runs)
+  @open(edit tree, pair.right, runs)
+  differing
+}
+
+// Handles two nodes that can't be lined up. If they only differ in how many arguments they have,
+// the difference is what's left between the arguments that they begin and end with.
+fn Contrast.open_difference(edit self, edit tree: Tree, pair: Pair, line: Size) -> Difference {
+  head = tree.head_of(pair.left)
+  var difference = Difference { place: pair.place, left: [pair.left], right: [pair.right], line }
+  if not head.is_empty() and head == tree.head_of(pair.right) {
+    lefts = copy tree.nodes[pair.left].children
+    rights = copy tree.nodes[pair.right].children
+    before = common_count(tree, lefts, rights)
+    after = common_count(tree, lefts[before..].reversed(), rights[before..].reversed())
+    for (id, count) in [(pair.left, lefts.size), (pair.right, rights.size)] {
+      @open(edit tree, id, [
+        Run { start: 0, end: before },
+        Run { start: count - after, end: count },
+      ])
+    }
+
+    difference.left = lefts[before..lefts.size - after]
+    difference.right = rights[before..rights.size - after]
+    if tree.nodes[pair.left].kind is :name {
+      difference.place = Place { name: pair.left, argument: before }
+    }
+  }
+
+  @share_contents(tree, difference.left, difference.right)
+  for id in difference.left + difference.right {
+    if not @shared_spellings.has(tree.nodes[id].spelling) { @opened[id] = tree.nodes[id].children }
+  }
+
+  difference
+}
+
+fn common_count(tree: Tree, lefts: [Id], rights: [Id]) -> Size {
+  var count = 0
+  while count < min(lefts.size, rights.size)
+      and have_same_shape(tree, lefts[count], rights[count]) {
+    count += 1
+  }
+
+  count
+}
+
+// Marks what's on both sides, either whole or one level down, as X is in `X` and `Option<X>`.
+fn Contrast.share_contents(edit self, tree: Tree, lefts: [Id], rights: [Id]) {
+  for (side, other) in [(lefts, rights), (rights, lefts)] {
+    var others = Set<Id>()
+    for id in other {
+      others.add(tree.nodes[id].shape)
+      for child in tree.nodes[id].children { others.add(tree.nodes[child].shape) }
+    }
+
+    for id in side {
+      if others.has(tree.nodes[id].shape) {
+        @share(tree, id)
+        continue
+      }
+
+      for child in tree.nodes[id].children.filter(child => others.has(tree.nodes[child].shape)) {
+        @share(tree, child)
+        if not @opened.has(id) { @opened[id] = tree.nodes[id].children }
+      }
+    }
+  }
+}
+
+fn Contrast.share(edit self, tree: Tree, id: Id) { @shared_spellings.add(tree.nodes[id].spelling) }
+
+// Keeps a node in view, and shares the children in `runs`. A long run becomes one piece, unless the
+// node is in a second comparison, whose difference that piece might cover.
+fn Contrast.open(edit self, edit tree: Tree, id: Id, runs: [Run]) {
+  children = copy tree.nodes[id].children
+  may_join = tree.nodes[id].kind is not :phrase and not @opened.has(id)
+  var parts = List<Id>(), done = 0
+  for run in runs {
+    members = children[run.start..run.end]
+    for member in members { @share(tree, member) }
+    if may_join and members.size >= min_run {
+      joined = tree.add_phrase(tree.span_of(members), members)
+      @share(tree, joined)
+      parts.extend(children[done..run.start])
+      parts.push(joined)
+      done = run.end
+    }
+  }
+
+  parts.extend(children[done..])
+  @opened[id] = parts
+}
+
+// Returns the outermost nodes at or below `roots` that an alias may replace.
+pub fn Contrast.replaceable(self, roots: [Id]) -> List<Id> {
+  var found = List<Id>(), waiting = roots.reversed()
+  while waiting.pop() is some(id) {
+    match @opened.get(id) {
+      some(parts) => waiting.append(parts.reversed())
+      none => found.push(id)
+    }
+  }
+
+  found
+}

@@ -90,7 +90,7 @@ fn kept_counts(tree: Tree, known: Table) -> Map<Id, Size> {
 
 // Returns the error's text without its defaults, or none if there are none to remove.
 pub fn without_defaults(parsed: Message, known: Table) -> List<u8>? {
-  if known.is_empty() { return none }
+  if known.is_empty() or has_colored_name(parsed) { return none }
 
   tree = parsed.tree
   counts = kept_counts(tree, known)
@@ -115,6 +115,16 @@ pub fn without_defaults(parsed: Message, known: Table) -> List<u8>? {
 
   text.extend(tree.text[at..])
   text
+}
+
+// A name with a color code inside isn't parsed, so another could be shortened to look just like it.
+fn has_colored_name(parsed: Message) -> Bool {
+  plain_text = tokens.without_colors(parsed.tree.text)
+  if plain_text.size == parsed.tree.text.size { return false }
+
+  plain = message.read(plain_text)
+  plain.names().map(id => plain.tree.text_of(id))
+    != parsed.names().map(id => parsed.tree.text_of(id))
 }
 
 // The `vector` in `Outer<T>::vector<…>` isn't the one that the table means.

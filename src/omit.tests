@@ -15,6 +15,7 @@ test "defaults go at every level" {
 test "a name keeps its defaults if another type already looks like that" {
   expect omitted("vec<int, Global>\nnote: A<vec<int >> vec<u8, Global>")
     == "vec<int, Global>\nnote: A<vec<int >> vec<u8>"
+  expect omitted("vec<int, Global> const, vec<int>const") == "vec<int, Global> const, vec<int>const"
   expect omitted("less<void> less< >") == "less<void> less< >"
 }
 
@@ -25,5 +26,11 @@ test "only one of two types gets a short form that both could have" {
 
 test "members, file names and source code keep theirs" {
   text = "A<B>::vec<int, Global> vec<int, Global>.h\n 1 | vec<int, Global>"
+  expect omitted(text) == text
+}
+
+test "color around a name doesn't matter, but color inside one could hide a twin" {
+  expect omitted("\u{1b}[01mvec<int, Global>\u{1b}[m") == "\u{1b}[01mvec<int>\u{1b}[m"
+  text = "vec<int, Global> vec<\u{1b}[32mint\u{1b}[m>"
   expect omitted(text) == text
 }

@@ -83,15 +83,20 @@ fn Parser.close(edit self, edit tree: Tree, at: Size) {
   commas = @commas.split_off(frame.first_comma)
   if frame.closer != closer { return @abandon(keep: 0) }
 
-  // An alias here would run into the word, as in `map[string]int`.
-  after = tree.text[at + 1..@line.end]
-  if not after.is_empty() and tokens.token_at(after, 0, in_type: false).kind is :word { return }
-
-  inner = @groups.split_off(frame.first_group)
-  arguments = add_arguments(edit tree, Span { start: frame.head.end, end: at }, commas, inner)
+  // Even a name that's left as text goes in the tree, so that no other is shortened to look like
+  // it.
+  inside = Span { start: frame.head.end, end: at }
+  arguments = add_arguments(edit tree, inside, commas, @groups[frame.first_group..])
   id = tree.add_group(frame.kind, frame.head, at + 1, arguments)
+  @groups.truncate(frame.first_group)
+
   before = tree.text[@line.start..frame.head.start]
-  if not (frame.kind is :name and is_in_file_name(before, after)) { @groups.push(id) }
+  after = tree.text[at + 1..@line.end]
+  if frame.kind is :name and is_in_file_name(before, after) { return }
+
+  // An alias here would run into the word, as in `map[string]int`.
+  if not after.is_empty() and tokens.token_at(after, 0, in_type: false).kind is :word { return }
+  @groups.push(id)
 }
 
 // Divides what's between a pair of brackets at its commas. `groups` are the nodes in there.

@@ -15,7 +15,7 @@ pub fn aliases_for(tree: Tree, shown: [Id], shared_spellings: Set<Id>) -> Choice
   uses = count_uses(tree, shown)
   var is_chosen = List.filled(tree.nodes.size, false), widths = List.filled(tree.nodes.size, 0)
   for id, node in tree.nodes {
-    if uses[id] == 0 { continue }
+    if node.spelling != id { continue }
 
     // A piece is measured as it would be shown, with the aliases of its own parts.
     var width = node.span.size()
@@ -36,12 +36,20 @@ pub fn aliases_for(tree: Tree, shown: [Id], shared_spellings: Set<Id>) -> Choice
 fn count_uses(tree: Tree, shown: [Id]) -> List<Int> {
   var uses = List.filled(tree.nodes.size, 0)
   tree.walk(shown, id => {
+    if touches_word(tree, id) { return true }
+
     spelling = tree.nodes[id].spelling
     uses[spelling] += 1
     uses[spelling] == 1
   })
 
   uses
+}
+
+// An alias here would run into the next word, as in `map[string]int` or `A<B>2`.
+fn touches_word(tree: Tree, id: Id) -> Bool {
+  after = tree.text[tree.nodes[id].span.end..]
+  after is [first, ..] and tokens.is_word_byte(first) and tokens.quote_size(after) is none
 }
 
 // Lists the chosen pieces, each after those that are inside it.
@@ -58,7 +66,7 @@ pub fn Choice.pieces(self) -> List<Id> {
 pub fn Choice.spans_in(self, tree: Tree, roots: [Id]) -> List<Span> {
   var spans = List<Span>()
   tree.walk(roots, id => {
-    is_chosen = @is_chosen[tree.nodes[id].spelling]
+    is_chosen = @is_chosen[tree.nodes[id].spelling] and not touches_word(tree, id)
     if is_chosen { spans.push(tree.nodes[id].span) }
     not is_chosen
   })

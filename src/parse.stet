@@ -92,10 +92,8 @@ fn Parser.close(edit self, edit tree: Tree, at: Size) {
 
   before = tree.text[@line.start..frame.head.start]
   after = tree.text[at + 1..@line.end]
-  if frame.kind is :name and is_in_file_name(before, after) { return }
+  if frame.kind is :name and is_in_file_name(before, after) { return @abandon(keep: 0) }
 
-  // An alias here would run into the word, as in `map[string]int`.
-  if not after.is_empty() and tokens.token_at(after, 0, in_type: false).kind is :word { return }
   @groups.push(id)
 }
 

@@ -35,11 +35,12 @@ test "brackets that don't pair up are text" {
   expect outermost("a < b and c > d, operator<<(x), p->q, 1<2>") == []
   expect outermost("'a<b' and 'c>d', \"a<b\" and \"c>d\"") == []
   expect outermost("A<B<C>, (see D<E>), F") == ["B<C>", "D<E>"]
-  expect outermost("A<B[C)> map[string]D[E]") == ["D[E]"]
+  expect outermost("A<B[C)> map[string]D[E]") == ["map[string]", "D[E]"]
 }
 
 test "a file name isn't a type" {
   expect outermost("gen/my-vec<A<B>> page[id].tsx a<b>/c C:\\x<y> vec<int>:12") == []
+  expect outermost("A<(lambda at gen<int>.cpp:3:5)>") == []
   expect outermost("Array<Int>.Index, or List<A>.") == ["Array<Int>", "List<A>"]
 }
 

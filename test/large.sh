@@ -1,0 +1,45 @@
+#!/bin/sh
+# Runs the built program on huge and hostile logs. Each takes about a second, and would take many
+# minutes if the work grew with the square of its size.
+set -eu
+
+repeat() { yes "$2" | head -n "$1" | tr -d '\n'; }
+filter() { timeout 60 "$PROGRAM" --defaults table log > out; }
+nested() { repeat 100000 'vector<'; printf '%s' "$1"; repeat 100000 '>'; }
+
+echo 'vector<T, A = Global>' > table
+
+# A difference and a default at the bottom of very deep names.
+echo "error: expected $(nested 'int, Global'), found $(nested long)" > log
+filter
+{
+  echo "error: expected $(nested int), found $(nested long)"
+  echo '  differs in argument 1 of vector: int vs long'
+} | cmp - out
+
+# A name with very many arguments.
+arguments="$(repeat 100000 'int, ')int"
+echo "error: expected tuple<$arguments, a>, found tuple<$arguments, b>" > log
+filter
+{
+  echo "let \$1 = $arguments"
+  echo 'error: expected tuple<$1, a>, found tuple<$1, b>'
+  echo '  differs in argument 100002 of tuple: a vs b'
+} | cmp - out
+
+# Deep brackets that don't pair up, that run into words, or that look like file names.
+{
+  repeat 100000 'a<(['; echo
+  repeat 100000 ' "a<'; echo
+  repeat 100000 'a<'; repeat 100000 '>x'; echo
+  repeat 100000 'a<'; repeat 100000 '>.h'; echo
+  repeat 100000 'a<('; repeat 100000 ')'; echo
+} > log
+filter
+cmp log out
+
+# A long log of many errors.
+yes 'a.cpp:1:2: error: a_long_template<char> a_long_template<char>' | head -n 200000 > log
+filter
+test "$(grep -cxF 'let $1 = a_long_template<char>' out)" = 200000
+test "$(grep -cxF 'a.cpp:1:2: error: $1 $1' out)" = 200000

@@ -45,7 +45,10 @@ pub fn names_in(edit tree: Tree, line: Span) -> List<Id> {
 
 fn Parser.open(edit self, text: [u8], head: Span) {
   opener = text[head.end - 1]
-  is_name = opener is '<' | '[' and head.size() > 1 and not text[head.start].is_digit()
+  is_name = opener is '<' | '['
+    and head.size() > 1
+    and not text[head.start].is_digit()
+    and text[head.start..head.end] != "template<".bytes  // It declares parameters.
 
   // Outside a name, brackets belong to the compiler's sentence.
   if not is_name and @frames.is_empty() { return }

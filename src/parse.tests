@@ -14,6 +14,7 @@ test "finds the outermost names in a sentence" {
   expect outermost("from ‘const std::map<A, B<C> >&’ to `Vec<u8>`")
     == ["std::map<A, B<C> >", "Vec<u8>"]
   expect outermost("(types are 'A<int>' and \"dict[str, int]\")") == ["A<int>", "dict[str, int]"]
+  expect outermost("template<class T, class U = A<T>> void f(B<T>)") == ["A<T>", "B<T>"]
   expect outermost("Outer<A>::Inner<B>::type java.util.List<C>")
     == ["Outer<A>", "Inner<B>", "java.util.List<C>"]
   expect outermost("\u{1b}[01m\u{1b}[KA<B>\u{1b}[m") == ["A<B>"]

@@ -18,3 +18,26 @@
    in, and no line is lost or moved.
 5. An argument is removed only if the table says that it's the default.
 6. When two types are compared, the place where they differ is never hidden inside an alias.
+
+## Other rules
+- An error or a warning runs from its context lines ("In function…") or its headline to the start of
+  the next one, and includes its notes. Aliases are numbered from 1 in each.
+- Two progress lines in a row, such as `[ 50%] …` or `make: …`, also end an error. Until an error
+  ends, it's held in memory and isn't printed. Progress lines are never shortened.
+- Errors that a parallel build has mixed together aren't sorted out, and a timestamp at the start of
+  each line hides source excerpts, so that types in them may be shortened.
+- A piece gets an alias if it appears twice and would be 20 bytes or more as shown, or 10 if both
+  sides of a comparison have it. Pieces that are spaced differently don't share an alias.
+- Four or more arguments in a row that both sides of a comparison have become one alias.
+- If an error already has text like `$1`, its aliases take more dollar signs, as in `$$1`.
+- Only trailing defaults are removed. `const K` in a table doesn't match if K is a pointer, a
+  reference or a function. A name that follows `::` or `.`, as in `A<B>::vector<…>`, isn't looked up.
+- If two different names could shorten to the same text, the first gets it and the other stays whole.
+- A comparison is recognized by English words, such as "expected … found" or "convert … to". Two
+  types that are both under 32 bytes aren't treated as one.
+- A `differs` line follows the comparison and its excerpt, with the sides in the message's order.
+  Each difference is named once per error. Types with different outer names get no such line.
+- Color codes pass through. A name with one inside isn't shortened, and its error keeps its defaults.
+- A bracketed name that looks like part of a path, such as `gen/a<b>` or `a<b>.cpp`, is left alone,
+  and so is a type that contains it.
+- Added lines end with CR LF if the error's first line does.

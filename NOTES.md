@@ -33,8 +33,7 @@
 - Only trailing defaults are removed. `const K` in a table doesn't match if K is a pointer, a
   reference or a function. A name that follows `::` or `.`, as in `A<B>::vector<…>`, isn't looked up.
 - If two different names could shorten to the same text, the first gets it and the other stays whole.
-- A comparison is recognized by English words, such as "expected … found" or "convert … to". Two
-  types that are both under 32 bytes aren't treated as one.
+- A comparison is recognized by English words, such as "expected … found" or "convert … to".
 - A `differs` line follows the comparison and its excerpt, with the sides in the message's order.
   Each difference is named once per error. Types with different outer names get no such line.
 - Color codes pass through. A name with one inside isn't shortened, and its error keeps its defaults.

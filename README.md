@@ -39,9 +39,9 @@ give the name a line for each. Spacing doesn't matter, and nor do `class` and `s
 
 ## What's proved, and what's tested
 Proved:
-- Putting aliases into an error, and expanding them again, gives back exactly the same bytes. A
-  definition uses only earlier aliases, and no text gets two aliases. Printing them as `$1`, with
-  the definitions first and no clash with the error's own text, is only tested.
+- Putting aliases into a line, and expanding them again, gives back exactly the same bytes. A
+  definition uses only earlier aliases, and no text gets two aliases. Choosing them, and printing
+  them as `$1` with the definitions first and no clash with the error's own text, are only tested.
 - Of the names in an error that ask to lose their defaults, or have none, two with different heads
   or lists of arguments never end up with the same ones. A name is only refused if a different one
   has or wants its short form. Finding the names and cutting the text are only tested, so the whole

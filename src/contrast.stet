@@ -3,9 +3,6 @@ import ./comparisons { Comparison }
 import ./tokens
 import ./tree { Id, Tree }
 
-// Two types that are both shorter than this can be compared at a glance.
-const min_size = 32
-
 // Fewer shared arguments in a row are kept apart, so that the reader can count positions.
 const min_run = 4
 
@@ -36,7 +33,12 @@ pub fn of(edit tree: Tree, found: [Comparison]) -> Contrast {
   for comparison in found {
     pairs = pairs_by_head(tree, comparison)
     for pair in pairs { contrast.line_up(edit tree, pair, comparison.last_line) }
-    if pairs.is_empty() { contrast.mark_wrapped(tree, comparison) }
+
+    // Names with different heads differ at the very start, but may still share their contents.
+    paired = Set.of(pairs.map(pair => pair.left) + pairs.map(pair => pair.right))
+    lefts = comparison.left.filter(id => not paired.has(id))
+    rights = comparison.right.filter(id => not paired.has(id))
+    contrast.open_unaligned(tree, lefts, rights)
   }
 
   contrast
@@ -58,17 +60,7 @@ fn pairs_by_head(tree: Tree, comparison: Comparison) -> List<Pair> {
   pairs
 }
 
-fn are_short(tree: Tree, ids: [Id]) -> Bool { ids.all(id => tree.nodes[id].span.size() < min_size) }
-
-// Types with different heads differ at the very start, but may still share their contents.
-fn Contrast.mark_wrapped(edit self, tree: Tree, comparison: Comparison) {
-  if are_short(tree, comparison.left) and are_short(tree, comparison.right) { return }
-  @share_contents(tree, comparison.left, comparison.right)
-}
-
 fn Contrast.line_up(edit self, edit tree: Tree, whole: Pair, line: Size) {
-  if are_short(tree, [whole.left, whole.right]) { return }
-
   var waiting: List<Pair> = [whole]
   while waiting.pop() is some(pair) {
     if have_same_shape(tree, pair.left, pair.right) {
@@ -157,11 +149,7 @@ fn Contrast.open_difference(edit self, edit tree: Tree, pair: Pair, line: Size) 
     }
   }
 
-  @share_contents(tree, difference.left, difference.right)
-  for id in difference.left + difference.right {
-    if not @shared_spellings.has(tree.nodes[id].spelling) { @opened[id] = tree.nodes[id].children }
-  }
-
+  @open_unaligned(tree, difference.left, difference.right)
   difference
 }
 
@@ -175,8 +163,9 @@ fn common_count(tree: Tree, lefts: [Id], rights: [Id]) -> Size {
   count
 }
 
-// Marks what's on both sides, either whole or one level down, as X is in `X` and `Option<X>`.
-fn Contrast.share_contents(edit self, tree: Tree, lefts: [Id], rights: [Id]) {
+// Shares what's on both sides, either whole or one level down, as X is in `X` and `Option<X>`, and
+// keeps the rest in view.
+fn Contrast.open_unaligned(edit self, tree: Tree, lefts: [Id], rights: [Id]) {
   for (side, other) in [(lefts, rights), (rights, lefts)] {
     var others = Set<Id>()
     for id in other {
@@ -190,9 +179,9 @@ fn Contrast.share_contents(edit self, tree: Tree, lefts: [Id], rights: [Id]) {
         continue
       }
 
-      for child in tree.nodes[id].children.filter(child => others.has(tree.nodes[child].shape)) {
-        @share(tree, child)
-        if not @opened.has(id) { @opened[id] = tree.nodes[id].children }
+      @opened[id] = tree.nodes[id].children
+      for child in tree.nodes[id].children {
+        if others.has(tree.nodes[child].shape) { @share(tree, child) }
       }
     }
   }

@@ -109,7 +109,13 @@ test "a type that's only wrapped shrinks inside its wrapper" {
   ) == "let $1 = HashMap<String, Vec<Widget>>\nexpected Option<$1>, found $1"
 }
 
-test "short types are left to the eye" {
-  text = "expected Pair<std::string, int>, found Pair<std::string, long>"
-  expect shortened(text) == text
+test "compared types stay in view even if they recur, however short or unlike they are" {
+  short = "expected Pair<Customer, unsigned>, found Pair<Customer, double>\n"
+  expect shortened(short + short)
+    == short + "  differs in argument 2 of Pair: unsigned vs double\n" + short
+
+  unlike =
+    "expected HashSet<some::long_namespace::Widget>, found Vec<some::long_namespace::Widget>\n"
+  expect shortened(unlike + unlike)
+    == "let $1 = some::long_namespace::Widget\n" + "expected HashSet<$1>, found Vec<$1>\n".repeat(2)
 }

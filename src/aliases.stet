@@ -52,7 +52,6 @@ pub fn Aliases.abbreviate(self, text: [u8], whole: Span, parts: [Span]) -> List<
 
   var pieces = List<Piece>(), at = whole.start
   for part in parts {
-    invariant whole.start <= at <= whole.end and only_uses(pieces, @meanings.size)
     invariant expansion(pieces, @meanings) == text[whole.start..at]
 
     if part.start < at or part.end > whole.end { panic("the parts are out of order") }

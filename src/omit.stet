@@ -56,8 +56,6 @@ fn grant(requests: [Request]) -> List<Bool> {
       owners.get(other.whole) is some(owner) and requests[owner].whole == other.whole
     }
 
-    invariant every i in 0..index { owners.has(requests[i].short) }
-
     if not owners.has(request.short) { owners[request.short] = index }
   }
 

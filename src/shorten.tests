@@ -119,3 +119,34 @@ test "compared types stay in view even if they recur, however short or unlike th
   expect shortened(unlike + unlike)
     == "let $1 = some::long_namespace::Widget\n" + "expected HashSet<$1>, found Vec<$1>\n".repeat(2)
 }
+
+test "the type inside an aka is compared, and not the name in front of it" {
+  row = """
+    stl_vector.h:1276:35: note:   no known conversion for argument 1 from ‘std::vector<long int>’ to ‘const std::vector<std::vector<int> >::value_type&’ \{aka ‘const std::vector<int>&’}
+    """
+  expect shortened(row) == row + "\n  differs in argument 1 of std::vector: long int vs int"
+
+  long_row = """
+    stl_vector.h:1276:35: note:   no known conversion for argument 1 from ‘std::vector<std::map<std::__cxx11::basic_string<char>, std::vector<long int> > >’ to ‘const std::vector<std::vector<std::map<std::__cxx11::basic_string<char>, std::vector<int> > > >::value_type&’ \{aka ‘const std::vector<std::map<std::__cxx11::basic_string<char>, std::vector<int> > >&’}
+    """
+  expect shortened(long_row) == """
+    let $1 = std::__cxx11::basic_string<char>
+    stl_vector.h:1276:35: note:   no known conversion for argument 1 from ‘std::vector<std::map<$1, std::vector<long int> > >’ to ‘const std::vector<std::vector<std::map<$1, std::vector<int> > > >::value_type&’ \{aka ‘const std::vector<std::map<$1, std::vector<int> > >&’}
+      differs in argument 1 of std::vector: long int vs int
+    """
+
+  element = """
+    a.cpp:9:105: error: no match for ‘operator=’ (operand types are ‘std::map<int, std::map<int, char> >::mapped_type’ \{aka ‘std::map<int, char>’} and ‘std::map<int, long int>’)
+    """
+  expect shortened(element) == element + "\n  differs in argument 2 of std::map: char vs long int"
+
+  both = """
+    a.cpp:3:5: error: no viable conversion from 'Row<Small>' (aka 'vector<int>') to 'Row<Large>' (aka 'vector<long>')
+    """
+  expect shortened(both) == both + "\n  differs in argument 1 of vector: int vs long"
+
+  plain = """
+    a.cpp:4:9: error: cannot convert ‘std::vector<long int>’ to ‘std::vector<int>::value_type’ \{aka ‘int’}
+    """
+  expect shortened(plain) == plain
+}

@@ -41,8 +41,9 @@ fn expand(text: Str, sigil: Str, meanings: [Text]) -> Text {
       expanded += meanings[number - 1]
       rest = rest[sigil.size + digits.size..]
     } else {
-      expanded += rest[..1]
-      rest = rest[1..]
+      (_, size) = rest.bytes.decode_char(0) else panic("text is UTF-8")
+      expanded += rest[..size]
+      rest = rest[size..]
     }
   }
 
@@ -182,4 +183,82 @@ test "a difference stays in view, and what's around it shrinks" (layers: List<La
 test "any comparison reads back to itself" (first: Type, second: Type, third: Type) {
   text = "cannot convert A<{spelled(first)}> to A<{spelled(second)}> and A<{spelled(third)}>\n"
   expect read_back(shortened(text)) == text
+}
+
+table Quotes | open: Str             | close: Str {
+  curly      | "‘"                   | "’"
+  straight   | "'"                   | "'"
+  colored    | "‘\u{1b}[01m\u{1b}[K" | "\u{1b}[m\u{1b}[K’"
+}
+
+fn Quotes.around(self, text: Str) -> Text { "{@open}{text}{@close}" }
+
+// Two types that a compiler compares, and a name that it only mentions.
+type Mismatch { common: Type, brackets: Brackets, mentioned: Type }
+type Brackets = both | only_left | only_right
+
+fn Mismatch.left(self) -> Text {
+  if @brackets is :only_right { "int" } else { "outer<{spelled(@common)}, a_long_template<ONE>>" }
+}
+
+fn Mismatch.right(self) -> Text {
+  if @brackets is :only_left { "int" } else { "outer<{spelled(@common)}, a_long_template<TWO>>" }
+}
+
+// It has the same head as the compared types, so it would line up with either.
+fn Mismatch.decoy(self) -> Text { "outer<Decoy, Lure, Bait, {spelled(@mentioned)}>" }
+
+// Checks an error that starts with `line`, and goes on to make every name in it worth an alias.
+fn Mismatch.expect_found_in(self, line: Str) {
+  text = "{line}\n" + listing([@left(), @left(), @right(), @right(), @decoy(), @decoy()])
+  output = shortened(text)
+  expect read_back(output) == text
+
+  shown = output.lines().first_where(each => not each.starts_with("let ")) else panic("lost")
+  differences = output.lines().filter(each => each.starts_with("  differs"))
+  expect not shown.contains("Decoy")
+  if @brackets is :both {
+    expect differences == ["  differs in argument 1 of a_long_template: ONE vs TWO"]
+    expect shown.contains("ONE") and shown.contains("TWO")
+  } else {
+    expect differences == []
+    expect shown.contains("outer<")
+  }
+}
+
+type Typedef = plain | member | nested | pointer_to_function | call
+type Aka = gcc | old_gcc | clang
+
+fn Mismatch.explained(self, meaning: Str, typedef: Typedef, aka: Aka, quotes: Quotes) -> Text {
+  front = match typedef {
+    :plain => "Row"
+    :member => "const {@decoy()}::value_type&"
+    :nested => "{@decoy()}::{@decoy()}"
+    :pointer_to_function => "{@decoy()} (*)({@decoy()}, Row)"
+    :call => "decltype (f({@decoy()}(), 'a'))"
+  }
+
+  match aka {
+    :gcc => "{quotes.around(front)} \{aka {quotes.around(meaning)}}"
+    :old_gcc => quotes.around("{front} \{aka {meaning}}")
+    :clang => "{quotes.around(front)} (aka {quotes.around(meaning)})"
+  }
+}
+
+test "only what an aka stands for is compared" (
+  mismatch: Mismatch,
+  typedefs: (Typedef, Typedef),
+  aka: Aka,
+  quotes: Quotes,
+) {
+  left = mismatch.explained(mismatch.left(), typedefs.0, aka, quotes)
+  right = mismatch.explained(mismatch.right(), typedefs.1, aka, quotes)
+  for (a, b) in [
+    (left, right),
+    (left, quotes.around(mismatch.right())),
+    (quotes.around(mismatch.left()), right),
+  ] {
+    mismatch.expect_found_in("a.cpp:1:2: note: no known conversion from {a} to {b}")
+    mismatch.expect_found_in("a.cpp:1:2: error: no match (operand types are {a} and {b})")
+  }
 }

@@ -1,9 +1,10 @@
 // Finds where a message sets one type against another, from the words around them.
 import ./message { Line, Message }
-import ./tokens
+import ./sentence { Sentence }
+import ./tokens { Span }
 import ./tree { Id, Tree }
 
-// A side can have several names, as in `'Index' (aka 'map<K, V>')` or `(Vec<A>, Vec<B>)`.
+// A side can have several names, as in `(Vec<A>, Vec<B>)`, or none, as in `int`.
 pub data Comparison { left: List<Id>, right: List<Id>, last_line: Size }
 
 // A line only compares types if one of its words starts like this.
@@ -24,17 +25,27 @@ const second_line_starts: List<Text> = [
 
 pub fn find(parsed: Message) -> List<Comparison> {
   var found = List<Comparison>()
-  var unpaired = List<Id>()  // what the line above left without a second side
+  var unpaired: List<Id>? = none  // what the line above left without a second side
   for index, line in parsed.lines {
-    above = replace(edit unpaired, [])
+    above = unpaired.take()
     if line.names.is_empty() { continue }
 
     gaps = words_between_names(parsed.tree, line)
-    sides = split_at_pivots(line.names, gaps)
-    if sides.size == 1 and not above.is_empty() and continues_line_above(gaps[0]) {
-      found.push(Comparison { left: above, right: line.names, last_line: index })
-    } else if gaps.any(words => words.any(is_cue)) {
-      if sides.size == 1 { unpaired = line.names }
+    is_continued = above is not none and continues_line_above(gaps[0])
+    has_cue = gaps.any(words => words.any(is_cue))
+    if not is_continued and not has_cue { continue }
+
+    said = sentence.of(parsed.tree, line)
+    typedefs = names_before_akas(said)
+    sides = split_at_pivots(line.names, gaps).map(side => side.filter(id => not typedefs.has(id)))
+    if sides is [right] and is_continued and above is some(left) {
+      found.push(Comparison { left, right, last_line: index })
+    } else if has_cue {
+      if sides is [left] {
+        unpaired = left
+        if compares_an_aka(said) { found.push(Comparison { left, right: [], last_line: index }) }
+      }
+
       for at in 1..sides.size {
         found.push(Comparison { left: sides[at - 1], right: sides[at], last_line: index })
       }
@@ -42,6 +53,47 @@ pub fn find(parsed: Message) -> List<Comparison> {
   }
 
   found
+}
+
+// In `'Row<T>' {aka 'vector<T>'}`, the compiler compares the vector.
+fn names_before_akas(said: Sentence) -> Set<Id> {
+  var names = Set<Id>(), previous = 0
+  for end in said.aka_positions() {
+    start = previous + start_of_last_type(said.text[previous..end])
+    names.extend(said.names_in(Span { start, end }))
+    previous = end
+  }
+
+  names
+}
+
+// Finds the start of the type that `text` ends with. An old GCC closes the quote after the aka.
+fn start_of_last_type(text: [u8]) -> Size {
+  is_closed = text.ends_with("'")
+  var depth = 0
+  for at in reverse 0..text.size - (if is_closed { 1 } else { 0 }) {
+    match text[at] {
+      ')' | ']' | '}' => depth += 1
+      '(' | '[' | '{' if depth > 0 => depth -= 1
+      '(' | '[' | '{' | '\'' if depth == 0 => return at
+      ' ' if depth == 0 and not is_closed and ends_with_pivot(text[..at]) => return at
+      _ => {}
+    }
+  }
+
+  0
+}
+
+fn ends_with_pivot(text: [u8]) -> Bool {
+  is_one_of(text[(text.find_last(' ') else -1) + 1..], pivots)
+}
+
+// A side without brackets has no name to split at, as in `from 'int' to 'Row' {aka 'vector<T>'}`.
+fn compares_an_aka(said: Sentence) -> Bool {
+  first_quote = said.text.find('\'') else return false
+  last_quote = said.text.find_last('\'') else return false
+  not said.aka_positions().is_empty()
+    and said.text[first_quote..last_quote].words().any(word => is_one_of(word, pivots))
 }
 
 type Words = List<List<u8>>

@@ -26,8 +26,23 @@ test "knows how compilers word a comparison" {
 
   expect compared("./e.go:3:1: cannot use w (variable of type P[x]) as P[y] value")
     == ["P[x] | P[y]"]
-  expect compared("no conversion from 'A<s>' (aka 'A<x>') to 'A<t>' (aka 'A<y>')")
-    == ["A<s> A<x> | A<t> A<y>"]
+}
+
+test "an aka takes the place of just the type in front of it" {
+  for text in [
+    "no conversion from 'A<s>' (aka 'A<x>') to 'A<t>' (aka 'A<y>')",
+    "no conversion from 'A<x>' to 'A<'t'>::B<t>' (aka 'A<y>')",
+    "expected A<x>, found const A<t> & (aka A<y>)",
+    "expected A<s> (aka A<x>), found Row (aka A<y>)",
+    "expected 'A<s>' (aka 'A<x>')\nfound 'A<t>' (aka 'A<y>')",
+  ] {
+    expect compared(text) == ["A<x> | A<y>"]
+  }
+
+  expect compared("expected 'A<s>' (aka 'int')\nfound 'A<y>'") == [" | A<y>"]
+  expect compared("convert 'A<x>' to 'A<s>' (aka 'int') and 'A<y>'") == ["A<x> | ", " | A<y>"]
+  expect compared("convert 'A<x>' to 'Count' (aka 'int')") == ["A<x> | "]
+  expect compared("cannot add to a value of type 'A<s>' (aka 'A<x>')") == []
 }
 
 test "other lines compare nothing" {

@@ -150,3 +150,32 @@ test "the type inside an aka is compared, and not the name in front of it" {
     """
   expect shortened(plain) == plain
 }
+
+test "an expression that the message quotes isn't compared" {
+  gcc = """
+    h.cpp:7:36: error: could not convert ‘wrap((b, Box<W>()))’ from ‘Box<long int>’ to ‘Box<int>’
+    """
+  expect shortened(gcc) == gcc + "\n  differs in argument 1 of Box: long int vs int"
+
+  go = """
+    ./g.go:7:22: cannot use mk[Set[uint]](Box[int]\{}) (value of struct type Box[Set[uint]]) as Box[Set[int]] value in argument to two
+    """
+  expect shortened(go) == go + "\n  differs in argument 1 of Set: uint vs int"
+
+  plain = """
+    a.cpp:5:9: error: could not convert ‘count((b, Box<W>()))’ from ‘int’ to ‘Box<int>’
+    """
+  expect shortened(plain) == plain
+}
+
+test "a signature that the message quotes isn't compared" {
+  var known = Table.new()
+  known.add_lines("std::vector<T, A = std::allocator<T>>\n")
+  input = """
+    a.cpp(12,5): error C2664: 'void f(const std::vector<int,std::allocator<int>> &,const std::vector<char,std::allocator<char>> &)': cannot convert argument 2 from 'std::vector<long,std::allocator<long>>' to 'const std::vector<char,std::allocator<char>> &'
+    """
+  expect error(input, known).utf8_lossy() == """
+    a.cpp(12,5): error C2664: 'void f(const std::vector<int> &,const std::vector<char> &)': cannot convert argument 2 from 'std::vector<long>' to 'const std::vector<char> &'
+      differs in argument 1 of std::vector: long vs char
+    """
+}

@@ -262,3 +262,71 @@ test "only what an aka stands for is compared" (
     mismatch.expect_found_in("a.cpp:1:2: error: no match (operand types are {a} and {b})")
   }
 }
+
+// Text that an expression may hold, and that looks like the compiler's own words.
+const cpp_lures: List<Text> = [
+  "x",
+  "(from + to + as)",
+  "'a'",
+  `'"'`,
+  `'\''`,
+  "'('",
+  `(const char*)"it\'s \" from \'a\' to \'b\' for argument (aka "`,
+  `"cannot use x (value of type y) as z"`,
+]
+
+const go_lures: List<Text> = [
+  "x",
+  "from + to + as + of",
+  `'"'`,
+  "')'",
+  "x.(func(value, in int))",
+  "`(value of type x) as y`",
+  `"\" (value of type x) as y"`,
+  `"cannot convert x from 'a' to 'b'"`,
+]
+
+// Puts the decoy before, between and after the chosen lures.
+fn Mismatch.arguments(self, lures: [Text], choices: [u8]) -> Text {
+  @decoy() + choices.map(choice => ", {lures[Int(choice) % lures.size]}, {@decoy()}").join("")
+}
+
+test "a conversion compares its two types, whatever else it quotes" (
+  mismatch: Mismatch,
+  choices: List<u8>,
+  typedef: (Typedef, Aka)?,
+  quotes: Quotes,
+) {
+  [a, b] = [mismatch.left(), mismatch.right()].map(meaning => match typedef {
+    some((front, aka)) => mismatch.explained(meaning, front, aka, quotes)
+    none => quotes.around(meaning)
+  }) else panic("there are two")
+
+  call = quotes.around("f({mismatch.arguments(cpp_lures, choices)})")
+  signature = quotes.around("{mismatch.decoy()} f({mismatch.decoy()}, const from &, const to &)")
+  for wording in [
+    "could not convert {call} from {a} to {b}",
+    "cannot convert {call} from {a} to {b} in {signature}",
+    "{signature}: cannot convert argument 2 from {a} to {b}",
+    "cannot convert {a} to {b} for argument {quotes.around("1")} to {signature}",
+  ] {
+    mismatch.expect_found_in("a.cpp:1:2: error: {wording}")
+  }
+}
+
+test "Go's \"cannot use\" compares its two types, whatever else it quotes" (
+  mismatch: Mismatch,
+  choices: List<u8>,
+) {
+  call = "f({mismatch.arguments(go_lures, choices)})"
+  (a, b, decoy) = (mismatch.left(), mismatch.right(), mismatch.decoy())
+  for wording in [
+    "{call} (value of type {a}) as {b} value in argument to {decoy}",
+    "{call} (map index expression of struct type {a}) as {b} value: {decoy} has no method",
+    "{call} (variable of type {a} constrained by {decoy}) as type {b} in argument to {decoy}",
+    "{call} (value of type func(of, value {a})) as func(in, value {b}) value in {decoy} literal",
+    "c (constant \":) as {decoy} of type \" of string type {a}) as {b} value in assignment",
+  ] {
+    mismatch.expect_found_in("./g.go:7:22: cannot use {wording}")
+  }
+}

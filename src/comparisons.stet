@@ -3,6 +3,7 @@ import ./message { Line, Message }
 import ./sentence { Sentence }
 import ./tokens { Span }
 import ./tree { Id, Tree }
+import ./wordings
 
 // A side can have several names, as in `(Vec<A>, Vec<B>)`, or none, as in `int`.
 pub data Comparison { left: List<Id>, right: List<Id>, last_line: Size }
@@ -37,7 +38,7 @@ pub fn find(parsed: Message) -> List<Comparison> {
 
     said = sentence.of(parsed.tree, line)
     typedefs = names_before_akas(said)
-    sides = split_at_pivots(line.names, gaps).map(side => side.filter(id => not typedefs.has(id)))
+    sides = sides_of(said, line.names, gaps).map(side => side.filter(id => not typedefs.has(id)))
     if sides is [right] and is_continued and above is some(left) {
       found.push(Comparison { left, right, last_line: index })
     } else if has_cue {
@@ -102,6 +103,11 @@ fn words_between_names(tree: Tree, line: Line) -> List<Words> {
   tree.gaps(line.span, line.names).map(gap => {
     tokens.without_colors(tree.slice(gap)).words().map(word => word.lower_ascii())
   })
+}
+
+fn sides_of(said: Sentence, names: [Id], gaps: [Words]) -> List<List<Id>> {
+  known = wordings.sides_in(said.text) else return split_at_pivots(names, gaps)
+  [said.names_in(known.left), said.names_in(known.right)]
 }
 
 fn split_at_pivots(names: [Id], gaps: [Words]) -> List<List<Id>> {

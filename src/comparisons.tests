@@ -45,6 +45,30 @@ test "an aka takes the place of just the type in front of it" {
   expect compared("cannot add to a value of type 'A<s>' (aka 'A<x>')") == []
 }
 
+test "a known wording compares nothing but its two types" {
+  for text in [
+    "error: could not convert f(A<w>) from A<x> to A<y> in A<z>",
+    `error: cannot convert "f(A<w>)" from "A<x>" to "A<y>" while calling "g<z>"`,
+    "error: cannot convert ‘f<w>’ from type ‘A<x>’ to type ‘A<y>’",
+    "error: could not convert '\{'a', A<w>()}' from 'A<x>' to 'A<y>' [with T = A<z>]",
+    "error: cannot convert A<x> to A<y> for argument 1 to void f(A<z>, A<y>)",
+    "error C2664: 'void `anonymous-namespace'::f(A<w>)': cannot convert argument 1 from "
+      + "'`anonymous-namespace'::A<x>' to 'const `anonymous namespace'::A<y> &' [A<z>]",
+  ] {
+    expect compared(text) == ["A<x> | A<y>"]
+  }
+
+  expect compared("could not convert ‘f(A<w>)’ from ‘int’ to ‘long’") == [" | "]
+}
+
+test "any other wording is split at its words" {
+  expect compared("cannot convert ‘f(A<w>)’ (type ‘A<x>’) to type ‘A<y>’") == ["A<w> A<x> | A<y>"]
+  expect compared("cannot convert ‘A<x>’ to ‘int’ in assignment") == []
+  expect compared("cannot use 1 (untyped int constant) as P[y] value") == []
+  expect compared(`f("cannot convert a from b to c") (mismatched types P[x] and P[y])`)
+    == ["P[x] | P[y]"]
+}
+
 test "other lines compare nothing" {
   expect compared("a.cpp:1:2:   required from ‘void f(A<x>) [with T = A<y>]’") == []
   expect compared("note: candidate: ‘std::expected<x> f(A<x>)’ and A<y>") == []

@@ -1,16 +1,15 @@
 // A line reduced to its wording, so that it can be searched. It's in lower case and has no colors,
-// each name is a single byte, and every quotation mark is `'`.
+// each name is a single byte, strings have no words, and every quotation mark is `'`.
 import ./message { Line }
 import ./tokens { Span }
 import ./tree { Id, Tree }
 
-// This byte starts a color code, so none of the line's own are left.
-const name_mark: u8 = 0x1b
+const blank: u8 = '_'  // stands for a name, or for a byte of a string
 
 pub type Sentence {
   pub readonly text: List<u8>,
   names: List<Id>,
-  positions: List<Size>,  // where each name's mark is
+  positions: List<Size>,  // where each name is in the text
 }
 
 pub fn of(tree: Tree, line: Line) -> Sentence {
@@ -18,22 +17,39 @@ pub fn of(tree: Tree, line: Line) -> Sentence {
   for index, gap in tree.gaps(line.span, line.names) {
     if index > 0 {
       positions.push(text.size)
-      text.push(name_mark)
+      text.push(blank)
     }
 
     add_words(edit text, tokens.without_colors(tree.slice(gap)))
   }
 
-  Sentence { text, names: line.names, positions }
+  blank_strings(edit text)
+  Sentence { text: text.replace("\"", "'"), names: line.names, positions }
 }
 
 fn add_words(edit text: List<u8>, words: [u8]) {
   var at = 0
   while at < words.size {
     quote_size = tokens.quote_size(words[at..])
-    is_quote = quote_size is not none or words[at] is '"' | '`'
+    is_quote = quote_size is not none or words[at] == '`'
     text.push(if is_quote { '\'' } else { words[at].lower_ascii() })
     at += quote_size else 1
+  }
+}
+
+// A string in a quoted expression can say anything, and mustn't pass for the compiler's words.
+fn blank_strings(edit text: List<u8>) {
+  var at = 0
+  while at < text.size {
+    match text[at..] {
+      ['\'', '"', '\'', ..] | ['\\', '"', '\'', ..] => at += 2  // a character, and not a string
+      ['"', ..] => {
+        size = tokens.literal_size(text[at..]) else return
+        for edit byte in text[at + 1..at + size - 1] { byte = blank }
+        at += size
+      }
+      _ => at += 1
+    }
   }
 }
 

@@ -56,7 +56,7 @@ pub fn token_at(line: [u8], at: Size, in_type: Bool) -> Token {
 fn may_start_literal(line: [u8], at: Size) -> Bool { at == 0 or before_literal.has(line[at - 1]) }
 
 // Measures a string, a character or a lifetime.
-fn literal_size(text: [u8]) -> Int? {
+pub fn literal_size(text: [u8]) -> Int? {
   if text is ['\'', first, ..] and first != '\\' {
     if text.get(2) == '\'' { return 3 }
     return if is_word_byte(first) { 1 + word_size(text[1..]) } else { none }

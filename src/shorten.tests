@@ -179,3 +179,11 @@ test "a signature that the message quotes isn't compared" {
       differs in argument 1 of std::vector: long vs char
     """
 }
+
+test "a difference stays in view in arguments that can't be lined up" {
+  input = "could not convert 'w' from 'tuple<A<Vec<company::Widget>>, b>' "
+    + "to 'tuple<A<Vec<company::Gadget>>, c, d>'\n"
+  expect shortened(input)
+    == input
+      + "  differs in argument 1 of tuple: A<Vec<company::Widget>>, b vs A<Vec<company::Gadget>>, c, d\n"
+}

@@ -160,13 +160,19 @@ test "every default goes, and nothing else" (types: List<Type>) {
 
 type Layer { before: List<Type>, after: List<Type> }
 
-test "a difference stays in view, and what's around it shrinks" (layers: List<Layer>) {
-  var left = "outer<company::product::Widget, ONE>"
+fn wrapped(core: Str, layers: [Layer]) -> Text {
+  var whole: Text = core
   for layer in layers {
     items =
-      layer.before.map(item => spelled(item)) + [left] + layer.after.map(item => spelled(item))
-    left = "tuple<{items.join(", ")}>"
+      layer.before.map(item => spelled(item)) + [whole] + layer.after.map(item => spelled(item))
+    whole = "tuple<{items.join(", ")}>"
   }
+
+  whole
+}
+
+test "a difference stays in view, and what's around it shrinks" (layers: List<Layer>) {
+  left = wrapped("outer<company::product::Widget, ONE>", layers)
 
   // Both types recur, which mustn't turn them into aliases where they're compared.
   right = left.replace("ONE", "TWO")
@@ -178,6 +184,24 @@ test "a difference stays in view, and what's around it shrinks" (layers: List<La
   expect output.lines().filter(line => line.starts_with("  differs"))
     == ["  differs in argument 2 of outer: ONE vs TWO"]
   expect read_back(output) == text
+}
+
+test "the first difference stays in view, whatever else differs after it" (
+  layers: List<Layer>,
+  extra: Type,
+) {
+  left = wrapped("a_long_template_name<ONE>", layers)
+  right = left.replace("ONE", "TWO")
+  endings: List<Text> = ["", "*", " const&", "::Inner<{spelled(extra)}>", ", {spelled(extra)}"]
+  for left_ending in endings {
+    for right_ending in endings {
+      text = "cannot convert 'w' from 'Box<{left}{left_ending}>' to 'Box<{right}{right_ending}>'\n"
+      output = shortened(text + listing([left, left, right, right]))
+      expect output.lines().any(line => {
+        line.starts_with("cannot convert") and line.contains("<ONE>") and line.contains("<TWO>")
+      })
+    }
+  }
 }
 
 test "any comparison reads back to itself" (first: Type, second: Type, third: Type) {

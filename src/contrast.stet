@@ -150,6 +150,8 @@ fn Contrast.open_difference(edit self, edit tree: Tree, pair: Pair, line: Size) 
   }
 
   @open_unaligned(tree, difference.left, difference.right)
+  @open_first_mismatch(tree, difference.left, difference.right)
+  @open_first_mismatch(tree, difference.right, difference.left)
   difference
 }
 
@@ -167,12 +169,7 @@ fn common_count(tree: Tree, lefts: [Id], rights: [Id]) -> Size {
 // keeps the rest in view.
 fn Contrast.open_unaligned(edit self, tree: Tree, lefts: [Id], rights: [Id]) {
   for (side, other) in [(lefts, rights), (rights, lefts)] {
-    var others = Set<Id>()
-    for id in other {
-      others.add(tree.nodes[id].shape)
-      for child in tree.nodes[id].children { others.add(tree.nodes[child].shape) }
-    }
-
+    others = outer_shapes(tree, other)
     for id in side {
       if others.has(tree.nodes[id].shape) {
         @share(tree, id)
@@ -185,6 +182,34 @@ fn Contrast.open_unaligned(edit self, tree: Tree, lefts: [Id], rights: [Id]) {
       }
     }
   }
+}
+
+// Returns the shapes of these nodes and of their children.
+fn outer_shapes(tree: Tree, ids: [Id]) -> Set<Id> {
+  var shapes = Set<Id>()
+  for id in ids {
+    shapes.add(tree.nodes[id].shape)
+    for child in tree.nodes[id].children { shapes.add(tree.nodes[child].shape) }
+  }
+
+  shapes
+}
+
+// Keeps in view the first token where `side` departs from `other`, however deep it is, unless it's
+// in a piece that they share.
+fn Contrast.open_first_mismatch(edit self, tree: Tree, side: [Id], other: [Id]) {
+  if side.is_empty() { return }
+
+  span = tree.span_of(side)
+  other_text: [u8] = if other.is_empty() { [] } else { tree.slice(tree.span_of(other)) }
+  at = span.start + (tokens.first_mismatch(tree.slice(span), other_text) else return)
+  others = outer_shapes(tree, other)
+  tree.walk(side, id => {
+    node = tree.nodes[id]
+    is_around = node.span.start <= at < node.span.end and not others.has(node.shape)
+    if is_around { @opened[id] = node.children }
+    is_around
+  })
 }
 
 fn Contrast.share(edit self, tree: Tree, id: Id) { @shared_spellings.add(tree.nodes[id].spelling) }

@@ -125,3 +125,16 @@ pub fn of_type(text: [u8]) -> List<[u8]> {
 
   found
 }
+
+// Finds the first token of a type that isn't the same in `other`.
+pub fn first_mismatch(text: [u8], other: [u8]) -> Size? {
+  var at = 0, other_at = 0
+  while next_in_type(text, at) is some(token) {
+    twin = next_in_type(other, other_at) else return token.start
+    if text[token.start..token.end] != other[twin.start..twin.end] { return token.start }
+    at = token.end
+    other_at = twin.end
+  }
+
+  none
+}

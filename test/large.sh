@@ -17,6 +17,12 @@ filter
   echo '  differs in argument 1 of vector: int vs long'
 } | cmp - out
 
+# The same depth, in arguments that can't be lined up.
+left="$(nested int)*" right="$(nested long)&"
+echo "error: expected Box<$left>, found Box<$right>" > log
+filter
+{ cat log; echo "  differs in argument 1 of Box: $left vs $right"; } | cmp - out
+
 # A name with very many arguments.
 arguments="$(repeat 100000 'int, ')int"
 echo "error: expected tuple<$arguments, a>, found tuple<$arguments, b>" > log
@@ -37,6 +43,17 @@ filter
 } > log
 filter
 cmp log out
+
+# Known wordings, with very many of the words, strings and akas that they're matched by.
+lures="$(repeat 100000 'A<w> from + to "\" (aka " (aka (of type x) as ')"
+for line in \
+  "error: could not convert ‘$lures’ from ‘A<x>’ to ‘A<w>’ {aka ‘A<y>’} $(repeat 100000 '\"')" \
+  "error: cannot use $lures (value of type A[x]) as A[y] value in $(repeat 100000 '(')"
+do
+  printf '%s\n' "$line" > log
+  filter
+  { cat log; echo '  differs in argument 1 of A: x vs y'; } | cmp - out
+done
 
 # A long log of many errors.
 yes 'a.cpp:1:2: error: a_long_template<char> a_long_template<char>' | head -n 200000 > log

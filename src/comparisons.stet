@@ -36,15 +36,13 @@ pub fn find(parsed: Message) -> List<Comparison> {
     has_cue = gaps.any(words => words.any(is_cue))
     if not is_continued and not has_cue { continue }
 
-    said = sentence.of(parsed.tree, line)
-    typedefs = names_before_akas(said)
-    sides = sides_of(said, line.names, gaps).map(side => side.filter(id => not typedefs.has(id)))
+    Reading { sides, has_plain_side } = read_sides(parsed.tree, line, gaps)
     if sides is [right] and is_continued and above is some(left) {
       found.push(Comparison { left, right, last_line: index })
     } else if has_cue {
       if sides is [left] {
         unpaired = left
-        if compares_an_aka(said) { found.push(Comparison { left, right: [], last_line: index }) }
+        if has_plain_side { found.push(Comparison { left, right: [], last_line: index }) }
       }
 
       for at in 1..sides.size {
@@ -55,6 +53,32 @@ pub fn find(parsed: Message) -> List<Comparison> {
 
   found
 }
+
+type Reading {
+  sides: List<List<Id>>,
+  has_plain_side: Bool = false,  // whether the only side is set against a type without brackets
+}
+
+fn read_sides(tree: Tree, line: Line, gaps: [Words]) -> Reading {
+  if not gaps.any(words => words.any(needs_sentence)) {
+    return Reading { sides: split_at_pivots(line.names, gaps) }
+  }
+
+  said = sentence.of(tree, line)
+  sides: List<List<Id>> = match wordings.sides_in(said.text) {
+    some(known) => [said.names_in(known.left), said.names_in(known.right)]
+    none => split_at_pivots(line.names, gaps)
+  }
+
+  typedefs = names_before_akas(said)
+  Reading {
+    sides: sides.map(side => side.filter(id => not typedefs.has(id))),
+    has_plain_side: sides.size == 1 and compares_an_aka(said),
+  }
+}
+
+// A Sentence takes time to make, and is only of use for an aka or a known wording.
+fn needs_sentence(word: List<u8>) -> Bool { word.ends_with("aka") or wordings.is_verb(word) }
 
 // In `'Row<T>' {aka 'vector<T>'}`, the compiler compares the vector.
 fn names_before_akas(said: Sentence) -> Set<Id> {
@@ -103,11 +127,6 @@ fn words_between_names(tree: Tree, line: Line) -> List<Words> {
   tree.gaps(line.span, line.names).map(gap => {
     tokens.without_colors(tree.slice(gap)).words().map(word => word.lower_ascii())
   })
-}
-
-fn sides_of(said: Sentence, names: [Id], gaps: [Words]) -> List<List<Id>> {
-  known = wordings.sides_in(said.text) else return split_at_pivots(names, gaps)
-  [said.names_in(known.left), said.names_in(known.right)]
 }
 
 fn split_at_pivots(names: [Id], gaps: [Words]) -> List<List<Id>> {

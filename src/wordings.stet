@@ -6,6 +6,9 @@ import ./tokens { Span }
 // Where the two compared types are, each with any aka that follows it.
 pub data Sides { left: Span, right: Span }
 
+// Every wording below has one of these words.
+pub fn is_verb(word: [u8]) -> Bool { word == "convert".bytes or word == "use".bytes }
+
 pub fn sides_in(text: [u8]) -> Sides? {
   if cannot_use(text) is some(sides) { return sides }
 

@@ -118,6 +118,7 @@ fn compares_an_aka(said: Sentence) -> Bool {
   first_quote = said.text.find('\'') else return false
   last_quote = said.text.find_last('\'') else return false
   not said.aka_positions().is_empty()
+    and not said.text.contains(" as 'this' ")  // GCC quotes it, but it isn't a type.
     and said.text[first_quote..last_quote].words().any(word => is_one_of(word, pivots))
 }
 

@@ -43,6 +43,7 @@ test "an aka takes the place of just the type in front of it" {
   expect compared("convert 'A<x>' to 'A<s>' (aka 'int') and 'A<y>'") == ["A<x> | ", " | A<y>"]
   expect compared("convert 'A<x>' to 'Count' (aka 'int')") == ["A<x> | "]
   expect compared("cannot add to a value of type 'A<s>' (aka 'A<x>')") == []
+  expect compared("passing ‘const Row’ \{aka ‘const A<x>’} as ‘this’ argument") == []
 }
 
 test "a known wording compares nothing but its two types" {

@@ -1,14 +1,9 @@
 # Notes
 
 ## Open questions
-- **Are `vector<int>` and `vector<int, allocator<int>>` two different types?** A table can be wrong,
-  and "cannot convert X to X" helps nobody. So names that differ in more than spacing count as
-  different, and if one error has both, the longer one keeps its arguments.
-- **What does an alias replace?** Defaults are removed first. An alias expands, byte for byte, to the
-  text that was left. With no table, that's the compiler's own text.
-- **Is there a table if none is supplied?** No. Nothing is removed without `--defaults`.
-- **May a file name inside a type be aliased,** as in `(lambda at a.cpp:3:5)`? It's part of the type,
-  so it moves into the alias's definition with the rest, spelled as it was.
+- **Is an aka compared with a type that has no brackets, in a wording that README.md doesn't list?**
+  Taken as yes, if both are quoted on one line, as in `from 'int' to 'Row' {aka 'vector<T>'}`. So
+  `vector<` stays in view there. With no aka, such a line isn't seen as a comparison.
 
 ## Rules that must always hold
 1. Two different types never shorten to the same text within one error.
@@ -17,9 +12,19 @@
 4. File names, line numbers, quoted source code and text that can't be parsed come out as they went
    in, and no line is lost or moved.
 5. An argument is removed only if the table says that it's the default.
-6. When two types are compared, the place where they differ is never hidden inside an alias.
+6. When two types are compared, the place where they differ is never hidden inside an alias,
+   whatever else the error mentions.
+7. In the wordings that README.md lists, a `differs` line is only ever about the two types that the
+   compiler is comparing. An aka stands in for the type in front of it.
 
 ## Other rules
+- Names that differ in more than spacing are different types, even `vector<int>` and
+  `vector<int, allocator<int>>`. If one error has both, the longer one keeps its arguments.
+- Defaults are removed first. An alias expands, byte for byte, to the text that was left. With no
+  table, that's the compiler's own text.
+- There's no built-in table. Nothing is removed without `--defaults`.
+- A file name inside a type, as in `(lambda at a.cpp:3:5)`, is part of the type. It moves into an
+  alias's definition with the rest, spelled as it was.
 - An error or a warning runs from its context lines ("In function…") or its headline to the start of
   the next one, and includes its notes. Aliases are numbered from 1 in each.
 - Two progress lines in a row, such as `[ 50%] …` or `make: …`, also end an error. Until an error
@@ -34,6 +39,10 @@
   reference or a function. A name that follows `::` or `.`, as in `A<B>::vector<…>`, isn't looked up.
 - If two different names could shorten to the same text, the first gets it and the other stays whole.
 - A comparison is recognized by English words, such as "expected … found" or "convert … to".
+- An aka counts inside the quotes too, as an old GCC writes it: `‘Row {aka vector<T>}’`.
+- `from type A to type B` counts as `from A to B`. In Go's `type T constrained by C`, A is just T.
+- If two compared arguments can't be lined up, as with `A<x>*` and `A<y>&`, the first place where
+  they differ stays in view, unless it's in a piece that both have. What follows may get aliases.
 - A `differs` line follows the comparison and its excerpt, with the sides in the message's order.
   Each difference is named once per error. Types with different outer names get no such line.
 - Color codes pass through. A name with one inside isn't shortened, and its error keeps its defaults.

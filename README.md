@@ -26,6 +26,19 @@ into this:
 It exits with 0 whatever the log says, and with 2 for a wrong option, a bad table or a file that it
 can't read. To keep a build's own exit code, use your shell's `set -o pipefail`.
 
+## Which types are compared
+Comparisons are found by their wording. One that typetrim doesn't know may be missed, or paired
+wrongly. In each of these wordings, only A and B are compared, even if one has no brackets:
+
+- `could not convert EXPRESSION from A to B`, and likewise with `cannot convert`
+- `SIGNATURE: cannot convert argument N from A to B`
+- `cannot convert A to B for argument N to SIGNATURE`
+- `cannot use EXPRESSION (… of … type A) as B …`
+
+Elsewhere it goes by words such as "expected … found" or "convert … to", and compares the names on
+either side of them. When a type is followed by `{aka …}` or `(aka …)`, the type inside the aka is
+compared in its place. A name that isn't compared is shortened like any other text of its error.
+
 ## Tables of defaults
 `--defaults TABLE`, or `-d`, can be given more than once. Without it, no argument is removed.
 tables/ has one for C++ and one for Rust. Each line is like a template's declaration:
@@ -53,6 +66,7 @@ Tested, with examples, generated types and jumbled text:
 - Defaults that match the table are removed, and nothing else is.
 - File names, line numbers, source excerpts and broken brackets are left alone.
 - A difference between compared types stays in view, and is named.
+- In the wordings listed above, and with an aka, nothing but the two types is compared.
 - The built program handles names 100,000 levels deep, and a log of 200,000 errors.
 
 The wordings of Clang, MSVC and TypeScript were only tried on hand-written samples.

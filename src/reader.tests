@@ -1,0 +1,50 @@
+// Shortens an error, and reads the output back as a person would, sharing no code with the program.
+import ./defaults { Table }
+import ./shorten
+
+pub fn shortened(text: Str, table_text: Str = "") -> Text {
+  var known = Table.new()
+  known.add_lines(table_text)
+  shorten.error(text, known).into_text() else panic("the output of text is text")
+}
+
+// Undoes the aliases, and drops the lines that were added. It fails the test if an alias is defined
+// twice, used before it's defined, or never used.
+pub fn read_back(output: Str) -> Text {
+  var meanings = List<Text>(), sigil = "", restored = ""
+  for line in output.split_inclusive('\n') {
+    if line.strip_prefix("let ") is some(definition) {
+      expect restored == ""
+      (alias, some(body)) = definition.trim_suffix("\n").cut_text(" = ") else panic("no body")
+      sigil = "$".repeat(alias.count("$"))
+      expect alias == "{sigil}{meanings.size + 1}" and output.count(alias) > 1
+      meaning = expand(body, sigil, meanings)
+      expect not meanings.has(meaning)
+      meanings.push(meaning)
+    } else if not line.starts_with("  differs in ") {
+      restored += expand(line, sigil, meanings)
+    }
+  }
+
+  restored
+}
+
+fn expand(text: Str, sigil: Str, meanings: [Text]) -> Text {
+  if sigil == "" { return text }
+
+  var expanded = "", rest = text
+  while not rest.is_empty() {
+    digits = (rest.strip_prefix(sigil) else "").span(ascii_set("0123456789"))
+    if digits.to_int() is some(number) {
+      expect 1 <= number <= meanings.size
+      expanded += meanings[number - 1]
+      rest = rest[sigil.size + digits.size..]
+    } else {
+      (_, size) = rest.bytes.decode_char(0) else panic("text is UTF-8")
+      expanded += rest[..size]
+      rest = rest[size..]
+    }
+  }
+
+  expanded
+}

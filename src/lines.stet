@@ -109,7 +109,7 @@ fn location_size(line: [u8]) -> Size {
       [':', '0'..='9', ..] => {
         at = line.skip(at, position_bytes)
         if line[at - 1] == ':' or line[at..].starts_with(" - ") { return at }
-        if line[at..] is [] | [',' | '\r' | '\n' | 0x1b, ..] { return at }
+        if line[at..] is [] | [',' | '\r' | '\n', ..] { return at }
       }
       ['(', '0'..='9', ..] => {
         at = line.skip(at + 1, msvc_position_bytes)
@@ -129,7 +129,8 @@ pub fn message_start(line: [u8], role: Role) -> Size? {
     :excerpt | :progress => none
     // Shortening any label but the last would move the ones after it.
     :label => line.trim_end().find_last_bytes("  ") else 0
-    :headline | :lead_in | :detail => location_size(line)
+    :headline | :lead_in | :detail =>
+      tokens.size_with_colors(line, location_size(tokens.without_colors(line)))
   }
 }
 

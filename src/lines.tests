@@ -55,6 +55,8 @@ fn message(line: Str, next_line: Str = "") -> Str? {
 test "locations and source code are left out of a message" {
   expect message("my dir<1> x/a.cpp:3:5: error: A<B>") == " error: A<B>"
   expect message("a<b> c.cpp(3): error C1: A<B>") == " error C1: A<B>"
+  expect message("\u{1b}[96ma<b> c.ts\u{1b}[0m:\u{1b}[93m3\u{1b}[0m - error TS1: A<B>")
+    == "\u{1b}[0m - error TS1: A<B>"
   expect message("found A<(lambda at a.cpp:3:5)>") == "found A<(lambda at a.cpp:3:5)>"
   expect message("   |   A<B>    C<D>\n") == "  C<D>\n"
   expect message(" 3 | A<B> x;") is none

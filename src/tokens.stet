@@ -108,6 +108,17 @@ pub fn without_colors(text: [u8]) -> List<u8> {
   plain
 }
 
+// Measures the start of `text` that has `plain_size` bytes apart from its color codes.
+pub fn size_with_colors(text: [u8], plain_size: Size) -> Size {
+  var at = 0, left = plain_size
+  while text[at..at + left].find(escape) is some(distance) {
+    at += distance + color_code_size(text[at + distance..])
+    left -= distance
+  }
+
+  at + left
+}
+
 // Returns the first token of a type at or after `from` that isn't a space.
 pub fn next_in_type(text: [u8], from: Size) -> Span? {
   start = text.skip(from, blanks)

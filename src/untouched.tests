@@ -1,0 +1,94 @@
+// File names, line numbers and source code come out as they went in. These tests look at the output
+// as it's printed, since an alias that went into one of them would still read back.
+import ./reader { shortened }
+import ./samples { Type, spelled, standardized, vector_table }
+
+// A name that would lose a default, and would get an alias whole or in part, anywhere else.
+fn bait(item: Type) -> Text {
+  "Holder<company::product::Gadget, vector<{spelled(standardized(item))}, Global>>"
+}
+
+// Puts `lines` in an error that's full of the bait, and expects them to be printed byte for byte.
+fn expect_untouched(lines: Str, name: Str, line_break: Str = "\n") {
+  headline = "a.cpp:1:2: error: no call to 'f({name}, Box<company::product::Gadget>)'\n"
+  note = "a.cpp:3:4: note: see '{name}'\n"
+  output = shortened((headline + lines + note).replace("\n", line_break), vector_table)
+  expect output.contains(lines.replace("\n", line_break))
+
+  // The same name was shortened where it's a type.
+  expect output.contains("error: no call to 'f($") and output.contains("note: see '$")
+}
+
+// In each of these, NAME is the bait.
+const excerpts: List<Text> = [
+  "   12 | NAME x;\n",
+  "   12 |   f(NAME(), NAME());\n      |   ~^~~~~\n",
+  "12345678 | NAME x; // error: expected NAME, found Holder<int>\n",
+  "\u{1b}[1m\u{1b}[38;5;12m12\u{1b}[0m \u{1b}[1m\u{1b}[38;5;12m|\u{1b}[0m let x: NAME;\n",
+  "3  | /  let x: NAME = f(\n4  | |    NAME::new());\n",
+  "12 - let x: NAME;\n12 + let y: NAME;\n13 ~ let z: NAME;\n",
+  "  +++ |+using Row = NAME;\n",
+  "NAME x;\n^\n",
+  "\tNAME x; // a.cpp:1:2: note: NAME\n\t~~~~~^~~ ~\n",
+  "  \u{1b}[01;31m\u{1b}[KNAME\u{1b}[m\u{1b}[K x;\n  \u{1b}[01;31m\u{1b}[K^~~\u{1b}[m\u{1b}[K\n",
+  "\u{1b}[7m3\u{1b}[0m let x: NAME;\n\u{1b}[7m \u{1b}[0m \u{1b}[91m    ~\u{1b}[0m\n",
+]
+
+test "source code is untouched, however it's quoted" (item: Type) {
+  name = bait(item)
+  for excerpt in excerpts {
+    for line_break in ["\n", "\r\n"] {
+      expect_untouched(excerpt.replace("NAME", name), name, line_break)
+    }
+  }
+}
+
+test "an excerpt with a margin may hold any text" (item: Type, before: Text, after: Text) {
+  name = bait(item)
+  expect_untouched(" 7 | {before} {name} {after}".replace("\n", " ") + "\n", name)
+}
+
+test "progress lines and broken names are untouched" (item: Type) {
+  name = bait(item)
+  for line in [
+    "[ 50%] Building {name}",
+    "make[1]: Leaving {name}",
+    "g++ -DROW={name} -c a.cpp -o a.o",
+    "note: Holder<company::product::Gadget, vector<int, Global",
+    "note: company::product::Gadget, int, Global>>",
+  ] {
+    expect_untouched("{line}\n", name)
+  }
+}
+
+// Each is a way to give the place of an error, in the file named FILE.
+const locations: List<Text> = [
+  "FILE:1234:56: note: here",
+  "FILE:1234:   required from here",
+  "In file included from FILE:1234,",
+  "                 from FILE:1234:",
+  "FILE(1234,56): note: here",
+  "FILE(1234): note: here",
+  "FILE:1234:56 - error TS2322: here",
+  "  --> FILE:1234:56",
+  "\u{1b}[01m\u{1b}[KFILE:1234:56:\u{1b}[m\u{1b}[K note: here",
+  "\u{1b}[1m\u{1b}[38;5;12m--> \u{1b}[0mFILE:1234:56",
+  "\u{1b}[96mFILE\u{1b}[0m:\u{1b}[93m1234\u{1b}[0m:\u{1b}[93m56\u{1b}[0m - error TS2322: here",
+]
+
+const leading_files: List<Text> = [
+  "NAME",
+  "NAME.cpp",
+  "NAME copy.C",
+  "my NAME dir/größe (2)/a.cpp",
+  "C:\\Program Files\\old NAME and NAME",
+]
+
+test "a location is untouched, whatever its file is called" (item: Type) {
+  name = bait(item)
+  for location in locations {
+    for file in leading_files {
+      expect_untouched(location.replace("FILE", file).replace("NAME", name) + "\n", name)
+    }
+  }
+}

@@ -10,7 +10,8 @@ type Parser {
   line: Span,
   frames: List<Frame> = [],
   commas: List<Size> = [],
-  groups: List<Id> = [],  // finished, but not yet part of anything larger
+  groups: List<Id> = [],   // finished, but not yet part of anything larger
+  path_end: Size? = none,  // the end of the last name that was part of a path
 }
 
 // Adds the names in `line` to the tree, and returns the outermost ones.
@@ -93,11 +94,50 @@ fn Parser.close(edit self, edit tree: Tree, at: Size) {
   id = tree.add_group(frame.kind, frame.head, at + 1, arguments)
   @groups.truncate(frame.first_group)
 
-  before = tree.text[@line.start..frame.head.start]
-  after = tree.text[at + 1..@line.end]
-  if frame.kind is :name and is_in_file_name(before, after) { return @abandon(keep: 0) }
+  if frame.kind is :name and @is_in_path(tree.text, tree.nodes[id].span) {
+    return @leave_path(tree, tree.nodes[id].span)
+  }
 
   @groups.push(id)
+}
+
+// Says whether a name is part of a path, as in `gen/vec<int>`, `page[id].tsx` or `vec<int>:12`. A
+// capital after a dot is a member, as in `Array<Int>.Index`.
+fn Parser.is_in_path(self, text: [u8], name: Span) -> Bool {
+  start = @file_name_start(text, name.start)
+  if start == @path_end or text[@line.start..start].last() is some('/' | '\\') { return true }
+
+  for at in name.end..@line.end {
+    match text[at..@line.end] {
+      ['/' | '\\', ..] | ['.', 'a'..='z' | '0'..='9', ..] | [':', '0'..='9', ..] => return true
+      rest => if not is_file_name_byte(rest[0]) or tokens.quote_size(rest) is not none { break }
+    }
+  }
+
+  false
+}
+
+// Leaves a name as text, along with any that its file name began with, as in `a<b>-c<d>.h`.
+fn Parser.leave_path(edit self, tree: Tree, name: Span) {
+  @abandon(keep: 0)
+  @path_end = name.end
+
+  var start = name.start
+  while @groups.last() is some(id)
+      and tree.nodes[id].span.end == @file_name_start(tree.text, start) {
+    start = tree.nodes[id].span.start
+    @groups.truncate(@groups.size - 1)
+  }
+}
+
+// Goes back from `end` over the bytes that a file name may have.
+fn Parser.file_name_start(self, text: [u8], end: Size) -> Size {
+  for at in reverse @line.start..end {
+    if tokens.quote_size(text[at..end]) is some(size) { return at + size }
+    if not is_file_name_byte(text[at]) { return at + 1 }
+  }
+
+  @line.start
 }
 
 // Divides what's between a pair of brackets at its commas. `groups` are the nodes in there.
@@ -123,21 +163,6 @@ fn trimmed(text: [u8], span: Span) -> Span {
   Span { start, end: start + text[start..span.end].trim_end().size }
 }
 
-// Says whether a name with this text on either side is part of a path, as in `gen/vec<int>`,
-// `page[id].tsx` or `vec<int>:12`. A capital after a dot is a member, as in `Array<Int>.Index`.
-fn is_in_file_name(before: [u8], after: [u8]) -> Bool {
-  if before.last_where(byte => not is_file_name_byte(byte)) is some('/' | '\\') { return true }
-
-  for at in 0..after.size {
-    match after[at..] {
-      ['/' | '\\', ..] | ['.', 'a'..='z' | '0'..='9', ..] | [':', '0'..='9', ..] => return true
-      _ => if not is_file_name_byte(after[at]) { break }
-    }
-  }
-
-  false
-}
-
 fn is_file_name_byte(byte: u8) -> Bool {
-  byte is 'a'..='z' | 'A'..='Z' | '0'..='9' | '_' | '-' | '+' | '.'
+  byte is 'a'..='z' | 'A'..='Z' | '0'..='9' | '_' | '-' | '+' | '.' or byte >= 0x80
 }

@@ -42,6 +42,9 @@ test "brackets that don't pair up are text" {
 test "a file name isn't a type" {
   expect outermost("gen/my-vec<A<B>> page[id].tsx a<b>/c C:\\x<y> vec<int>:12") == []
   expect outermost("A<(lambda at gen<int>.cpp:3:5)>") == []
+  expect outermost("A<x> a<b>-c<d>.h gen/a<b>-c<d> gen/größe-a<b> a<b>_größe.h B<y>")
+    == ["A<x>", "B<y>"]
+  expect outermost("‘A<x>’/‘B<y>’ or «C<z>».h") == ["A<x>", "B<y>", "C<z>"]
   expect outermost("Array<Int>.Index, or List<A>.") == ["Array<Int>", "List<A>"]
 }
 

@@ -92,3 +92,18 @@ test "a location is untouched, whatever its file is called" (item: Type) {
     }
   }
 }
+
+// A file name in the middle of a message is known by its folder, or by what it ends with.
+const folders: List<Text> = ["gen/", "C:\\out\\", "../v1.2/a+b-", "gen/größe-", "gen/NAME-"]
+const endings: List<Text> = [".h", ":12", "/a", "_größe.h", "-NAME.h", "NAME.2"]
+
+test "a file name is untouched in the middle of a message" (item: Type) {
+  name = bait(item)
+  files = folders.map(folder => "{folder}NAME") + endings.map(ending => "NAME{ending}")
+  for file in files {
+    for place in ["see FILE", "‘FILE’ is missing", "in \"FILE\", and", "Box<(lambda at FILE)>"] {
+      message = place.replace("FILE", file).replace("NAME", name)
+      expect_untouched("b.cpp:5:6: note: {message}\n", name)
+    }
+  }
+}

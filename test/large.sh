@@ -39,6 +39,7 @@ filter
   repeat 100000 ' "a<'; echo
   repeat 100000 'a<'; repeat 100000 '>x'; echo
   repeat 100000 'a<'; repeat 100000 '>.h'; echo
+  repeat 100000 'a_long_template<char>-'; echo .h
   repeat 100000 'a<('; repeat 100000 ')'; echo
 } > log
 filter

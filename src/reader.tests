@@ -21,8 +21,9 @@ pub fn read_back(output: Str) -> Text {
       meaning = expand(body, sigil, meanings)
       expect not meanings.has(meaning)
       meanings.push(meaning)
-    } else if not line.starts_with("  differs in ") {
-      restored += expand(line, sigil, meanings)
+    } else {
+      expanded = expand(line, sigil, meanings)
+      if not line.starts_with("  differs in ") { restored += expanded }
     }
   }
 

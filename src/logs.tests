@@ -1,0 +1,62 @@
+// Runs the real main on generated logs of several errors, which have types in common.
+import server/scenarios { CommandResult, run_command }
+import ./main
+import ./reader { read_back, shortened }
+import ./samples { Type, spelled, standardized, vector_table }
+
+// In each layout, ONE and TWO are types, and OWN is text that could pass for an alias.
+table Compiler | layout: Str {
+  gcc          | "a.cpp: In function ‘f(ONE)’:\na.cpp:1:2: error: cannot convert ‘ONE’ to ‘TWO’\n    1 | f(OWN);\n      |   ^\na.h:3:4: note: see ‘g(TWO)’\n"
+  msvc         | "a.cpp(1,2): error C2440: 'OWN': cannot convert from 'ONE' to 'TWO'\na.h(3): note: see 'ONE'\n"
+  rustc        | "error[E0308]: mismatched types\n --> a.rs:1:2\n  |\n  = note: expected `ONE`\n             found `TWO`\n  = help: OWN\n\n"
+  javac        | "A.java:1: error: incompatible types: ONE cannot be converted to TWO\nf(x);\n^\n  location: class MainOWN\n"
+  go           | "./a.go:1:2: cannot use OWN (variable of type ONE) as TWO value in assignment\n"
+}
+
+table Lookalike | text: Str {
+  nothing       | "x"
+  bare_dollar   | "$"
+  first         | "$1"
+  second        | "$2 $10"
+  doubled       | "$$1 $1"
+  tripled       | "$$$1 $$"
+}
+
+type Fault { compiler: Compiler, extra: Type?, own: Lookalike, progress: Progress }
+type Progress = Int where 0 <= it <= 3
+type Faults = List<Fault> where it.size <= 6
+
+// Each error has the `common` type, whose alias has a different number from one to the next.
+fn Fault.text(self, common: Type, is_bare: Bool) -> Text {
+  types: List<Type> = if @extra is some(extra) { [extra, common] } else { [common] }
+  arguments = types.map(value => "Holder<{spelled(standardized(value), is_bare)}>").join(", ")
+  @compiler.layout
+      .replace("ONE", "outer<{arguments}, long>")
+      .replace("TWO", "outer<{arguments}, int>")
+      .replace("OWN", @own.text)
+    + "[ 50%] Building a.o\n".repeat(@progress)
+}
+
+test "each error in a log defines its own aliases" (faults: Faults, common: Type) with scenarios {
+  var log = "", expected = ""
+  for fault in faults {
+    text = fault.text(common, is_bare: false)
+    output = shortened(text, vector_table)
+    expect output.starts_with("let $") and read_back(output) == fault.text(common, is_bare: true)
+    log += text
+    expected += output
+  }
+
+  scenarios.run(main.main, autostart: false, files: [("table", vector_table)], () => {
+    expect run_command("-d table", input: log) == CommandResult { stdout: expected }
+  })
+}
+
+test "a hundred aliases read back, even where a name is followed by a digit" {
+  names = List.filled_by(120, number => "a_rather_long_template<{number}>")
+  for own in Lookalike.all {
+    text = "error: {own.text} {names.join(" ")} {names.join("")} {names.join("0 ")}\n"
+    output = shortened(text + text)
+    expect output.count("let $") == names.size and read_back(output) == text + text
+  }
+}

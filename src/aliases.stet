@@ -1,14 +1,14 @@
-// The aliases of one error, and text that's written with them. Callers only suggest where an alias
+// The aliases of one error, and text that's printed with them. Callers only suggest where an alias
 // might go. It's looked up by the very bytes that it would replace, so no suggestion can change
 // what the text means.
+import ./notation { alias, expansion, is_plain }
 import ./tokens { Span }
 
-pub type Piece = literal(List<u8>) | alias(Size)
-
 pub type Aliases {
+  pub readonly dollars: Size,
   pub readonly meanings: List<List<u8>> = [],
-  // as they're shown, with earlier aliases in them
-  pub readonly definitions: List<List<Piece>> = [],
+  // as they're printed, with earlier aliases in them
+  pub readonly definitions: List<List<u8>> = [],
   numbers: Map<List<u8>, Size> = Map(),
 }
   claim @definitions.size == @meanings.size
@@ -19,55 +19,71 @@ pub type Aliases {
   claim every number, meaning in @meanings { @numbers.get(meaning) == number }
   // A definition uses only the aliases above it, and expands to exactly what its alias stands for.
   claim every number, definition in @definitions {
-    only_uses(definition, number) and expansion(definition, @meanings) == @meanings[number]
+    expansion(definition, @dollars, @meanings[..number]) == @meanings[number]
   }
 
-spec fn only_uses(pieces: [Piece], count: Int) -> Bool {
-  every piece in pieces {
-    if piece is :alias(number) { number < count }
-  }
+// The lines that define the first `count` aliases, each once and in order.
+spec fn Aliases.heading(self, count: Int, line_break: Str) -> [u8] {
+  decreases count
+
+  definition = @definitions.get(count - 1) else return []
+  @heading(count - 1, line_break)
+    + "let ".bytes
+    + alias(count, @dollars)
+    + " = ".bytes
+    + definition
+    + line_break.bytes
 }
 
-spec fn expansion(pieces: [Piece], meanings: [List<u8>]) -> [u8] {
-  last = pieces.last() else return []
-  expansion(pieces[..pieces.size - 1], meanings) + meaning_of(last, meanings)
+// Says whether `output` defines all these aliases, and then goes on with what expands to `text`.
+pub spec fn Aliases.reads_back(self, output: [u8], text: [u8], line_break: Str) -> Bool {
+  heading = @heading(@definitions.size, line_break)
+  heading.size <= output.size
+    and output[..heading.size] == heading
+    and expansion(output[heading.size..], @dollars, @meanings) == text
 }
 
-spec fn meaning_of(piece: Piece, meanings: [List<u8>]) -> [u8] {
-  match piece {
-    :literal(text) => text
-    :alias(number) => if number < meanings.size { meanings[number] } else { [] }
-  }
-}
-
-pub fn Aliases.new() -> Aliases { Aliases {} }
+pub fn Aliases.new(dollars: Size) -> Aliases { Aliases { dollars } }
 
 // Writes `text[whole]` with an alias for each of `parts` that has one. The parts are in order, and
 // don't overlap.
-pub fn Aliases.abbreviate(self, text: [u8], whole: Span, parts: [Span]) -> List<Piece> {
+fn Aliases.abbreviate(self, text: [u8], whole: Span, parts: [Span]) -> List<u8> {
   require whole.end <= text.size
+  proved require is_plain(text, @dollars)
 
-  claim only_uses(result, @meanings.size)
-  claim expansion(result, @meanings) == text[whole.start..whole.end]
+  claim expansion(result, @dollars, @meanings) == text[whole.start..whole.end]
 
-  var pieces = List<Piece>(), at = whole.start
+  var out = List<u8>(), at = whole.start
   for part in parts {
-    invariant expansion(pieces, @meanings) == text[whole.start..at]
+    invariant whole.start <= at <= whole.end
+    invariant expansion(out, @dollars, @meanings) == text[whole.start..at]
+    invariant out.is_empty() or '0' <= out[out.size - 1] <= '9'
+    invariant out.is_empty() or at == whole.end or not '0' <= text[at] <= '9'
 
     if part.start < at or part.end > whole.end { panic("the parts are out of order") }
     number = @numbers.get(text[part.start..part.end]) else continue
-    pieces.push(:literal(text[at..part.start]))
-    pieces.push(:alias(number))
+
+    // A digit after an alias would pass for part of its number.
+    if part.end < whole.end and text[part.end].is_digit() { continue }
+
+    proof notation.part_is_plain(text, at, part.start, @dollars)
+    proof notation.plain_reads_back(out, text[at..part.start], @dollars, @meanings)
+    out.extend(text[at..part.start])
+    proof notation.alias_reads_back(out, number + 1, @dollars, @meanings)
+    notation.write_alias(edit out, number + 1, @dollars)
     at = part.end
   }
 
-  pieces.push(:literal(text[at..whole.end]))
-  pieces
+  proof notation.part_is_plain(text, at, whole.end, @dollars)
+  proof notation.plain_reads_back(out, text[at..whole.end], @dollars, @meanings)
+  out.extend(text[at..whole.end])
+  out
 }
 
 // Gives `text[whole]` the next alias, unless it has one. Its definition may use those of `parts`.
 pub fn Aliases.define(edit self, text: [u8], whole: Span, parts: [Span]) {
   require whole.end <= text.size
+  proved require is_plain(text, @dollars)
 
   claim @meanings.has(text[whole.start..whole.end])
 
@@ -83,31 +99,22 @@ pub fn Aliases.define(edit self, text: [u8], whole: Span, parts: [Span]) {
   @definitions.push(definition)
 }
 
-// Returns `$`, or as many of them as it takes for no alias to look like something in `text`.
-pub fn unused_sigil(text: [u8]) -> Text {
-  var longest = 0, run = 0
-  for byte in text {
-    if byte.is_digit() { longest = max(longest, run) }
-    run = if byte == '$' { run + 1 } else { 0 }
-  }
+// Prints the definitions, and then `text` with an alias for each of `parts` that has one.
+pub fn Aliases.print(self, text: [u8], parts: [Span], line_break: Str) -> List<u8> {
+  proved require is_plain(text, @dollars)
 
-  "$".repeat(longest + 1)
-}
+  claim @reads_back(result, text, line_break)
 
-pub fn print(edit out: List<u8>, pieces: [Piece], sigil: Str) {
-  for piece in pieces {
-    match piece {
-      :literal(text) => out.extend(text)
-      :alias(number) => out.extend("{sigil}{number + 1}")
-    }
-  }
-}
+  var out = List<u8>()
+  for index, definition in @definitions {
+    invariant out == @heading(index, line_break)
 
-pub fn Aliases.print_definitions(self, edit out: List<u8>, sigil: Str, line_break: Str) {
-  for number, definition in @definitions {
     out.extend("let ")
-    print(edit out, [:alias(number), :literal(" = ".bytes)], sigil)
-    print(edit out, definition, sigil)
+    notation.write_alias(edit out, index + 1, @dollars)
+    out.extend(" = ")
+    out.extend(definition)
     out.extend(line_break)
   }
+
+  out + @abbreviate(text, Span { start: 0, end: text.size }, parts)
 }

@@ -1,10 +1,11 @@
 // Rewrites one error: its aliases' definitions, then its lines, with a line for each difference.
 import ./aliases { Aliases }
-import ./choose
+import ./choose { Choice }
 import ./comparisons
 import ./contrast { Contrast, Difference }
 import ./defaults { Table }
 import ./message { Message }
+import ./notation
 import ./omit
 import ./tokens { Span }
 import ./tree { Id, Tree }
@@ -23,31 +24,66 @@ pub fn error(text: [u8], known: Table) -> List<u8> {
 fn with_aliases(take parsed: Message) -> List<u8> {
   compared = comparisons.find(parsed)
   marks = contrast.of(edit parsed.tree, compared)
-  segments = lay_out(parsed, marks)
+  print(parsed.tree, lay_out(parsed, marks), marks, line_break_of(parsed.tree.text))
+}
 
-  tree = parsed.tree
+spec fn text_of(segment: Segment, source: [u8]) -> [u8] {
+  match segment {
+    :copied(span, _) => if span.end <= source.size { source[span.start..span.end] } else { [] }
+    :added(text) => text
+  }
+}
+
+spec fn in_full(segments: [Segment], source: [u8]) -> [u8] {
+  segments.flat_map(segment => text_of(segment, source))
+}
+
+fn print(tree: Tree, segments: [Segment], marks: Contrast, line_break: Str) -> List<u8> {
+  claim any defined: Aliases {
+    defined.reads_back(result, in_full(segments, tree.text), line_break)
+  }
+
   shown = segments.flat_map(segment => if segment is :copied(_, pieces) { pieces } else { [] })
   choice = choose.aliases_for(tree, shown, marks.shared_spellings)
-  var defined = Aliases.new()
+  Draft { text, parts } = draft(tree, segments, choice)
+
+  dollars = max(notation.dollars_for(tree.text), notation.dollars_for(text))
+  proof notation.more_dollars_stay_plain(tree.text, notation.dollars_for(tree.text), dollars)
+  proof notation.more_dollars_stay_plain(text, notation.dollars_for(text), dollars)
+  var defined = Aliases.new(dollars)
   for id in choice.pieces() {
+    invariant defined.dollars == dollars
+
     defined.define(tree.text, tree.nodes[id].span, choice.spans_in(tree, tree.nodes[id].children))
   }
 
-  sigil = aliases.unused_sigil(tree.text)
-  var out = List<u8>()
-  defined.print_definitions(edit out, sigil, line_break_of(tree.text))
-  for segment in segments {
+  defined.print(text, parts, line_break)
+}
+
+// The output without aliases, and the parts of it that were chosen to have one.
+type Draft { text: List<u8>, parts: List<Span> }
+
+fn draft(tree: Tree, segments: [Segment], choice: Choice) -> Draft {
+  claim result.text == in_full(segments, tree.text)
+
+  var text = List<u8>(), parts = List<Span>()
+  for index, segment in segments {
+    invariant text == in_full(segments[..index], tree.text)
+
     match segment {
-      :copied(span, pieces) => aliases.print(
-        edit out,
-        defined.abbreviate(tree.text, span, choice.spans_in(tree, pieces)),
-        sigil,
-      )
-      :added(text) => out.extend(text)
+      :copied(span, pieces) => {
+        shift = text.size - span.start
+        for part in choice.spans_in(tree, pieces) {
+          parts.push(Span { start: part.start + shift, end: part.end + shift })
+        }
+
+        text.extend(tree.slice(span))
+      }
+      :added(bytes) => text.extend(bytes)
     }
   }
 
-  out
+  Draft { text, parts }
 }
 
 fn lay_out(parsed: Message, marks: Contrast) -> List<Segment> {

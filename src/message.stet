@@ -12,12 +12,25 @@ pub data Line {
 
 pub data Message { tree: Tree, lines: List<Line> }
 
+pub spec fn end_of(found: [Line]) -> Int { found.last()?.span.end else 0 }
+
+// Says whether the lines are all of the text, in order.
+pub spec fn covers(found: [Line], size: Int) -> Bool {
+  end_of(found) == size and every index, line in found {
+    line.span.start == end_of(found[..index]) and line.span.end <= size
+  }
+}
+
 pub fn read(text: [u8]) -> Message {
+  claim result.tree.text == text and covers(result.lines, text.size)
+
   var tree = Tree.new(text), found = List<Line>(), start = 0
-  raw_lines = text.split_inclusive('\n')
-  for index, line in raw_lines {
+  while start < text.size {
+    invariant tree.text == text and start <= text.size and covers(found, start)
+
+    line = first_line(text[start..])
     span = Span { start, end: start + line.size }
-    role = lines.role_before(line, next_line: raw_lines.get(index + 1) else "")
+    role = lines.role_before(line, next_line: first_line(text[span.end..]))
     names = match lines.message_start(line, role) {
       some(offset) => parse.names_in(edit tree, Span { start: start + offset, end: span.end })
       none => []
@@ -29,5 +42,7 @@ pub fn read(text: [u8]) -> Message {
 
   Message { tree, lines: found }
 }
+
+fn first_line(text: [u8]) -> [u8] { text[..(text.find('\n') else return text) + 1] }
 
 pub fn Message.names(self) -> List<Id> { @lines.flat_map(line => line.names) }

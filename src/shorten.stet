@@ -12,24 +12,17 @@ import ./tree { Id, Tree }
 
 // The output is laid out before the aliases are chosen, since they depend on all that it shows.
 type Segment =
-  | copied(span: Span, pieces: List<Id>)  // the error's own text, and what in it may be replaced
+  | line(span: Span, pieces: List<Id>)    // a line of the error, and what in it may be replaced
+  | quoted(span: Span, pieces: List<Id>)  // a part of one that a `differs` line repeats
   | added(List<u8>)
-
-pub fn error(text: [u8], known: Table) -> List<u8> {
-  parsed = message.read(text)
-  shorter = omit.without_defaults(parsed, known) else return with_aliases(parsed)
-  with_aliases(message.read(shorter))
-}
-
-fn with_aliases(take parsed: Message) -> List<u8> {
-  compared = comparisons.find(parsed)
-  marks = contrast.of(edit parsed.tree, compared)
-  print(parsed.tree, lay_out(parsed, marks), marks, line_break_of(parsed.tree.text))
-}
 
 spec fn text_of(segment: Segment, source: [u8]) -> [u8] {
   match segment {
-    :copied(span, _) => if span.end <= source.size { source[span.start..span.end] } else { [] }
+    :line(span, _) | :quoted(span, _) => if span.end <= source.size {
+      source[span.start..span.end]
+    } else {
+      []
+    }
     :added(text) => text
   }
 }
@@ -38,12 +31,47 @@ spec fn in_full(segments: [Segment], source: [u8]) -> [u8] {
   segments.flat_map(segment => text_of(segment, source))
 }
 
+spec fn own_lines(segments: [Segment], source: [u8]) -> [u8] {
+  segments.flat_map(segment => if segment is :line(_, _) { text_of(segment, source) } else { [] })
+}
+
+// Says whether `output` defines some aliases, and then expands to `source` with text added to it.
+spec fn is_printing_of(output: [u8], source: [u8]) -> Bool {
+  any segments: List<Segment> {
+    own_lines(segments, source) == source and any defined: Aliases {
+      defined.reads_back(output, in_full(segments, source), line_break_of(source))
+    }
+  }
+}
+
+pub fn error(text: [u8], known: Table) -> List<u8> {
+  claim if known.is_empty() { is_printing_of(result, text) }
+
+  parsed = message.read(text)
+  shorter = omit.without_defaults(parsed, known) else return with_aliases(parsed)
+  with_aliases(message.read(shorter))
+}
+
+fn with_aliases(take parsed: Message) -> List<u8> {
+  proved require message.covers(parsed.lines, parsed.tree.text.size)
+
+  claim is_printing_of(result, (old parsed).tree.text)
+
+  compared = comparisons.find(parsed)
+  marks = contrast.of(edit parsed.tree, compared)
+  print(parsed.tree, lay_out(parsed, marks), marks, line_break_of(parsed.tree.text))
+}
+
 fn print(tree: Tree, segments: [Segment], marks: Contrast, line_break: Str) -> List<u8> {
   claim any defined: Aliases {
     defined.reads_back(result, in_full(segments, tree.text), line_break)
   }
 
-  shown = segments.flat_map(segment => if segment is :copied(_, pieces) { pieces } else { [] })
+  shown = segments.flat_map(segment => match segment {
+    :line(_, pieces) | :quoted(_, pieces) => pieces
+    :added(_) => []
+  })
+
   choice = choose.aliases_for(tree, shown, marks.shared_spellings)
   Draft { text, parts } = draft(tree, segments, choice)
 
@@ -71,7 +99,7 @@ fn draft(tree: Tree, segments: [Segment], choice: Choice) -> Draft {
     invariant text == in_full(segments[..index], tree.text)
 
     match segment {
-      :copied(span, pieces) => {
+      :line(span, pieces) | :quoted(span, pieces) => {
         shift = text.size - span.start
         for part in choice.spans_in(tree, pieces) {
           parts.push(Span { start: part.start + shift, end: part.end + shift })
@@ -87,16 +115,26 @@ fn draft(tree: Tree, segments: [Segment], choice: Choice) -> Draft {
 }
 
 fn lay_out(parsed: Message, marks: Contrast) -> List<Segment> {
+  proved require message.covers(parsed.lines, parsed.tree.text.size)
+
+  // No line is lost, repeated or moved.
+  claim own_lines(result, parsed.tree.text) == parsed.tree.text
+
   line_break = line_break_of(parsed.tree.text)
   var segments = List<Segment>(), waiting = marks.differences[..]
   for index, line in parsed.lines {
-    segments.push(:copied(line.span, marks.replaceable(line.names)))
+    invariant own_lines(segments, parsed.tree.text)
+      == parsed.tree.text[..message.end_of(parsed.lines[..index])]
+
+    segments.push(:line(line.span, marks.replaceable(line.names)))
 
     // Nothing may come between a message and the source code that it points to.
     if parsed.lines.get(index + 1)?.role is some(:excerpt | :label) { continue }
 
     is_ended = parsed.tree.slice(line.span).ends_with("\n")
     while waiting is [difference, ..] and difference.line <= index {
+      invariant own_lines(segments, parsed.tree.text) == parsed.tree.text[..line.span.end]
+
       if not is_ended { segments.push(:added(line_break.bytes)) }
       describe(edit segments, parsed.tree, marks, difference)
       if is_ended { segments.push(:added(line_break.bytes)) }
@@ -108,6 +146,8 @@ fn lay_out(parsed: Message, marks: Contrast) -> List<Segment> {
 }
 
 fn describe(edit segments: List<Segment>, tree: Tree, marks: Contrast, difference: Difference) {
+  claim own_lines(segments, tree.text) == own_lines(old segments, tree.text)
+
   head = tree.head_of(difference.place.name)
   position = difference.place.argument + 1
   segments.push(:added(concat([
@@ -122,7 +162,7 @@ fn describe(edit segments: List<Segment>, tree: Tree, marks: Contrast, differenc
 
 fn side(tree: Tree, marks: Contrast, ids: [Id]) -> Segment {
   if ids.is_empty() { return :added("(nothing)".bytes) }
-  :copied(tree.span_of(ids), marks.replaceable(ids))
+  :quoted(tree.span_of(ids), marks.replaceable(ids))
 }
 
 fn line_break_of(text: [u8]) -> Str {

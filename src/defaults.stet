@@ -85,9 +85,54 @@ fn terms_of(default: [[u8]], names: [[u8]], position: Size) -> List<Term> {
   terms
 }
 
+// The tokens of `text` from `at` on, apart from spaces, `class` and `struct`.
+spec fn words(text: [u8], at: Size) -> List<List<u8>> {
+  decreases text.size - at
+
+  if at > text.size { return [] }
+  span = tokens.next_in_type(text, at) else return []
+  token = text[span.start..span.end]
+  rest = words(text, span.end)
+  if token == "class".bytes or token == "struct".bytes { rest } else { [token] + rest }
+}
+
+spec fn argument_words(tree: Tree, arguments: [Id], position: Int) -> List<List<u8>> {
+  id = arguments.get(position) else return []
+  node = tree.nodes.get(id) else return []
+  words(tree.bytes_in(node.span), 0)
+}
+
+// The words of a default, with a name's own arguments in place of its parameters.
+spec fn filled_in(terms: [Term], tree: Tree, arguments: [Id]) -> List<List<u8>> {
+  last = terms.last() else return []
+  filled_in(terms[..terms.size - 1], tree, arguments) + match last {
+    :token(token) => [token]
+    :parameter(position) => argument_words(tree, arguments, position)
+  }
+}
+
+spec fn Template.has_default(self, tree: Tree, arguments: [Id], position: Int) -> Bool {
+  0 <= position < @defaults.size
+    and @defaults[position] is some(terms)
+    and argument_words(tree, arguments, position) == filled_in(terms, tree, arguments)
+}
+
+// Says whether one line of the table, for this very name, gives all its arguments after the first
+// `count` as the defaults.
+pub spec fn Table.allows(self, tree: Tree, name: Id, count: Int) -> Bool {
+  tree.nodes.get(name) is some(node)
+    and @templates.get(tree.bytes_in(node.head)) is some(templates)
+    and any template in templates {
+      every position in count..node.children.size {
+        template.has_default(tree, node.children, position)
+      }
+    }
+}
+
 // Returns how many of a name's arguments are left once its trailing defaults are gone.
 pub fn Table.needed_count(self, tree: Tree, name: Id) -> Size {
   claim result <= tree.nodes[name].children.size
+  claim result == tree.nodes[name].children.size or @allows(tree, name, result)
 
   arguments = tree.nodes[name].children
   var fewest = arguments.size
@@ -95,12 +140,19 @@ pub fn Table.needed_count(self, tree: Tree, name: Id) -> Size {
   if arguments.any(id => tree.text_of(id).is_empty()) { return fewest }
 
   for template in templates {
+    invariant fewest == arguments.size or @allows(tree, name, fewest)
+
     if arguments.size > template.defaults.size { continue }
 
     var count = arguments.size
     while count > 0
         and template.defaults[count - 1] is some(terms)
         and matches(tree, terms, arguments, tree.text_of(arguments[count - 1])) {
+      invariant count <= arguments.size
+      invariant every position in count..arguments.size {
+        template.has_default(tree, arguments, position)
+      }
+
       count -= 1
     }
 
@@ -112,8 +164,12 @@ pub fn Table.needed_count(self, tree: Tree, name: Id) -> Size {
 
 // Compares token by token, so spacing doesn't matter, and stops at the first difference.
 fn matches(tree: Tree, terms: [Term], arguments: [Id], text: [u8]) -> Bool {
+  claim if result { words(text, 0) == filled_in(terms, tree, arguments) }
+
   var actual = Cursor { text }
   for index, term in terms {
+    invariant words(text, 0) == filled_in(terms[..index], tree, arguments) + actual.remaining()
+
     match term {
       :token(token) => if actual.next() != token[..] { return false }
       :parameter(position) => {
@@ -122,7 +178,14 @@ fn matches(tree: Tree, terms: [Term], arguments: [Id], text: [u8]) -> Bool {
         if follows_const and has_declarator(tree, arguments[position]) { return false }
 
         var wanted = Cursor { text: tree.text_of(arguments[position]) }
+        spec done = filled_in(terms[..index], tree, arguments)
+        spec whole = argument_words(tree, arguments, position)
+        spec var seen: List<List<u8>> = []
         while wanted.next() is some(token) {
+          invariant whole == seen + wanted.remaining()
+          invariant words(text, 0) == done + seen + actual.remaining()
+
+          spec seen = seen + [token]
           if actual.next() != token { return false }
         }
       }
@@ -145,8 +208,17 @@ fn has_declarator(tree: Tree, id: Id) -> Bool {
 
 type Cursor { text: [u8], at: Size = 0 }
 
+spec fn Cursor.remaining(self) -> List<List<u8>> { words(@text, @at) }
+
 fn Cursor.next(edit self) -> [u8]? {
+  claim match result {
+    some(token) => (old self).remaining() == [token] + @remaining()
+    none => (old self).remaining() == [] and @remaining() == []
+  }
+
   while tokens.next_in_type(@text, @at) is some(span) {
+    invariant @remaining() == (old self).remaining()
+
     @at = span.end
     token = @text[span.start..span.end]
     if not is_class_key(token) { return token }

@@ -54,8 +54,11 @@ test "a bad line is reported" {
   expect load("a<T, U = b<T>") fails BadLine { number: 1, problem: :not_a_template }
   expect load("a<T, b<T>>") fails BadLine { number: 1, problem: :bad_parameter }
   expect load("a<T, U = >") fails BadLine { number: 1, problem: :bad_parameter }
+  expect load("a<T, * = x>") fails BadLine { number: 1, problem: :bad_parameter }
   expect load("a<T,>") fails BadLine { number: 1, problem: :bad_parameter }
   expect load("a<T, T>") fails BadLine { number: 1, problem: :repeated }
   expect load("a<T = U, U = x>") fails BadLine { number: 1, problem: :not_earlier }
   expect load("a<T = x, U>") fails BadLine { number: 1, problem: :not_trailing }
 }
+
+expect load("\u{feff}a<T>\r\n") succeeds

@@ -121,6 +121,12 @@ pub fn size_with_colors(text: [u8], plain_size: Size) -> Size {
 
 // Returns the first token of a type at or after `from` that isn't a space.
 pub fn next_in_type(text: [u8], from: Size) -> Span? {
+  require from <= text.size
+
+  claim never panics
+  claim terminates
+  claim if result is some(token) { from <= token.start < token.end <= text.size }
+
   start = text.skip(from, blanks)
   if start == text.size { return none }
   Span { start, end: token_at(text, start, in_type: true).end }

@@ -34,6 +34,11 @@ pub fn Tree.text_of(self, id: Id) -> [u8] { @slice(@nodes[id].span) }
 
 pub fn Tree.head_of(self, id: Id) -> [u8] { @slice(@nodes[id].head) }
 
+// What `slice` returns, for claims, which need a value for every span.
+pub spec fn Tree.bytes_in(self, span: Span) -> [u8] {
+  if span.end <= @text.size { @text[span.start..span.end] } else { [] }
+}
+
 // Returns the span from the first of these nodes to the last.
 pub fn Tree.span_of(self, ids: [Id]) -> Span {
   require not ids.is_empty()

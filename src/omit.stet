@@ -62,8 +62,8 @@ fn grant(requests: [Request]) -> List<Bool> {
   requests.map(request => requests[owners[request.short]].whole == request.whole)
 }
 
-// Returns how many arguments to keep, for the shape of each name that loses some.
-fn kept_counts(tree: Tree, known: Table) -> Map<Id, Size> {
+// Returns the shapes of the names that may lose some arguments.
+fn granted_shapes(tree: Tree, known: Table) -> Set<Id> {
   var shapes = List<Id>(), requests = List<Request>()
   for id, node in tree.nodes {
     if node.kind is not :name or node.shape != id { continue }
@@ -75,44 +75,115 @@ fn kept_counts(tree: Tree, known: Table) -> Map<Id, Size> {
     requests.push(Request { whole: Form { head, arguments }, short })
   }
 
-  var counts = Map<Id, Size>()
+  var granted = Set<Id>()
   for index, is_granted in grant(requests) {
-    request = requests[index]
-    if is_granted and request.short != request.whole {
-      counts[shapes[index]] = request.short.arguments.size
-    }
+    if is_granted and requests[index].short != requests[index].whole { granted.add(shapes[index]) }
   }
 
-  counts
+  granted
+}
+
+// Says whether `span` is what follows a name's first `count` arguments, up to its closing bracket
+// or to a space in front of that.
+spec fn is_after(tree: Tree, name: Id, count: Int, span: Span) -> Bool {
+  tree.nodes.get(name) is some(node)
+    and 0 <= count < node.children.size
+    and (if count == 0 {
+      span.start == node.head.end
+    } else {
+      tree.nodes.get(node.children[count - 1])?.span.end == span.start
+    })
+    and (span.end == node.span.end - 1
+      or (span.end == node.span.end - 2 and tree.text.get(span.end) == ' '))
+}
+
+spec fn holds_defaults(tree: Tree, known: Table, span: Span) -> Bool {
+  any name: Id {
+    any count: Size {
+      is_after(tree, name, count, span) and known.allows(tree, name, count)
+    }
+  }
+}
+
+// The text around some spans, which are in order.
+spec fn around(text: [u8], spans: [Span]) -> [u8] {
+  last = spans.last() else return text
+  if last.end > text.size { return text }
+  around(text[..last.start], spans[..spans.size - 1]) + text[last.end..]
+}
+
+// Says whether `shorter` is the error's text, less some arguments that the table calls defaults.
+pub spec fn only_lacks_defaults(shorter: [u8], tree: Tree, known: Table) -> Bool {
+  any removed: List<Span> {
+    shorter == around(tree.text, removed)
+      and every span in removed { holds_defaults(tree, known, span) }
+  }
 }
 
 // Returns the error's text without its defaults, or none if there are none to remove.
 pub fn without_defaults(parsed: Message, known: Table) -> List<u8>? {
+  claim if result is some(shorter) { only_lacks_defaults(shorter, parsed.tree, known) }
+
   if known.is_empty() or has_colored_name(parsed) { return none }
 
+  removed = defaults_in(parsed, known)
+  if removed.is_empty() { return none }
+  cut_out(parsed.tree.text, removed)
+}
+
+// Finds the arguments to remove, in order.
+fn defaults_in(parsed: Message, known: Table) -> List<Span> {
+  claim every span in result { holds_defaults(parsed.tree, known, span) }
+
   tree = parsed.tree
-  counts = kept_counts(tree, known)
-  var removed = List<Span>()
+  granted = granted_shapes(tree, known)
+  var found = List<Span>()
   tree.walk(parsed.names(), id => {
-    if counts.get(tree.nodes[id].shape) is some(count) and not is_member(tree, id) {
-      removed.push(arguments_after(tree, id, count))
+    invariant every span in found { holds_defaults(tree, known, span) }
+
+    if granted.has(tree.nodes[id].shape) and not is_member(tree, id) {
+      if defaults_of(tree, known, id) is some(span) { found.push(span) }
     }
 
     true
   })
 
-  if removed.is_empty() { return none }
-  removed.sort_by_int(span => span.start)
+  found.sort_by_int(span => span.start)
+  var outermost = List<Span>()
+  for span in found {
+    invariant every kept in outermost { holds_defaults(tree, known, kept) }
 
-  var text = List<u8>(), at = 0
-  for span in removed {
-    if span.start < at { continue }  // It's inside an argument that's gone.
-    text.extend(tree.text[at..span.start])
+    // Otherwise it's inside an argument that's gone.
+    if span.start >= (outermost.last()?.end else 0) { outermost.push(span) }
+  }
+
+  outermost
+}
+
+fn defaults_of(tree: Tree, known: Table, name: Id) -> Span? {
+  claim if result is some(span) { holds_defaults(tree, known, span) }
+
+  count = known.needed_count(tree, name)
+  if count == tree.nodes[name].children.size { return none }
+  arguments_after(tree, name, count)
+}
+
+fn cut_out(text: [u8], spans: [Span]) -> List<u8> {
+  claim result == around(text, spans)
+
+  var kept = List<u8>(), at = 0
+  for index, span in spans {
+    invariant at == (spans[..index].last()?.end else 0)
+    invariant every end in at..=text.size {
+      around(text[..end], spans[..index]) == kept + text[at..end]
+    }
+
+    kept.extend(text[at..span.start])
     at = span.end
   }
 
-  text.extend(tree.text[at..])
-  text
+  kept.extend(text[at..])
+  kept
 }
 
 // A name with a color code inside isn't parsed, so another could be shortened to look just like it.
@@ -131,6 +202,10 @@ fn is_member(tree: Tree, name: Id) -> Bool {
 }
 
 fn arguments_after(tree: Tree, name: Id, count: Size) -> Span {
+  require name < tree.nodes.size, count < tree.nodes[name].children.size
+
+  claim is_after(tree, name, count, result)
+
   node = tree.nodes[name]
   start = if count == 0 { node.head.end } else { tree.nodes[node.children[count - 1]].span.end }
   closer = node.span.end - 1

@@ -46,6 +46,11 @@ spec fn is_printing_of(output: [u8], source: [u8]) -> Bool {
 
 pub fn error(text: [u8], known: Table) -> List<u8> {
   claim if known.is_empty() { is_printing_of(result, text) }
+  claim if message.read(text) returns original {
+    is_printing_of(result, text) or any shorter: List<u8> {
+      omit.only_lacks_defaults(shorter, original.tree, known) and is_printing_of(result, shorter)
+    }
+  }
 
   parsed = message.read(text)
   shorter = omit.without_defaults(parsed, known) else return with_aliases(parsed)

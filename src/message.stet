@@ -32,7 +32,7 @@ pub fn read(text: [u8]) -> Message {
     span = Span { start, end: start + line.size }
     role = lines.role_before(line, next_line: first_line(text[span.end..]))
     names = match lines.message_start(line, role) {
-      some(offset) => parse.names_in(edit tree, Span { start: start + offset, end: span.end })
+      some(offset) => names_from(edit tree, span, offset)
       none => []
     }
 
@@ -41,6 +41,14 @@ pub fn read(text: [u8]) -> Message {
   }
 
   Message { tree, lines: found }
+}
+
+// Finds the names from `offset` on. Any before it stay as text, but they go in the tree too, so
+// that no other is shortened to look like one of them.
+fn names_from(edit tree: Tree, line: Span, offset: Size) -> List<Id> {
+  skipped = tokens.without_colors(tree.slice(line)[..offset])
+  if skipped.any(byte => byte is '<' | '[') { _ = parse.names_in(edit tree, line) }
+  parse.names_in(edit tree, Span { start: line.start + offset, end: line.end })
 }
 
 fn first_line(text: [u8]) -> [u8] { text[..(text.find('\n') else return text) + 1] }

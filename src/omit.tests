@@ -19,6 +19,18 @@ test "a name keeps its defaults if another type already looks like that" {
   expect omitted("less<void> less< >") == "less<void> less< >"
 }
 
+test "a twin counts even where it can't be shortened itself" {
+  for text in [
+    "  |  vec<int>   vec<int, Global>",
+    "expected vec<int> at a.c:3: found vec<int, Global>",
+  ] {
+    expect omitted(text) == text
+  }
+
+  // Source code may spell the very same type without its defaults.
+  expect omitted("vec<int, Global>\n 1 | vec<int> x;") == "vec<int>\n 1 | vec<int> x;"
+}
+
 test "only one of two types gets a short form that both could have" {
   expect omitted("vec<int, Global> vec<int, alloc<int>>") == "vec<int> vec<int, alloc<int>>"
   expect omitted("A<str<c, a, b>> A<str<c, a>>") == "A<str<c>> A<str<c, a>>"

@@ -112,23 +112,24 @@ spec fn around(text: [u8], spans: [Span]) -> [u8] {
   around(text[..last.start], spans[..spans.size - 1]) + text[last.end..]
 }
 
-// Says whether `shorter` is the error's text, less some arguments that the table calls defaults.
-pub spec fn only_lacks_defaults(shorter: [u8], tree: Tree, known: Table) -> Bool {
-  any removed: List<Span> {
-    shorter == around(tree.text, removed)
-      and every span in removed { holds_defaults(tree, known, span) }
-  }
+// An error's text without its defaults, and where they were.
+pub data Shorter { text: List<u8>, removed: List<Span> }
+
+// Says whether this is the error's text, less some arguments that the table calls defaults.
+pub spec fn Shorter.only_lacks_defaults(self, tree: Tree, known: Table) -> Bool {
+  @text == around(tree.text, @removed)
+    and every span in @removed { holds_defaults(tree, known, span) }
 }
 
-// Returns the error's text without its defaults, or none if there are none to remove.
-pub fn without_defaults(parsed: Message, known: Table) -> List<u8>? {
-  claim if result is some(shorter) { only_lacks_defaults(shorter, parsed.tree, known) }
+// Returns none if there are no defaults to remove.
+pub fn without_defaults(parsed: Message, known: Table) -> Shorter? {
+  claim if result is some(shorter) { shorter.only_lacks_defaults(parsed.tree, known) }
 
   if known.is_empty() or has_colored_name(parsed) { return none }
 
   removed = defaults_in(parsed, known)
   if removed.is_empty() { return none }
-  cut_out(parsed.tree.text, removed)
+  Shorter { text: cut_out(parsed.tree.text, removed), removed }
 }
 
 // Finds the arguments to remove, in order.

@@ -1,7 +1,7 @@
 fn omitted(text: Str) -> Text {
   var known = Table.new()
   known.add_lines("vec<T, A = alloc<T>>\nvec<T, A = Global>\nless<T = void>\nstr<C, T = a, U = b>")
-  (without_defaults(message.read(text), known) else text.bytes).utf8_lossy()
+  (without_defaults(message.read(text), known)?.text else text.bytes).utf8_lossy()
 }
 
 test "defaults go at every level" {

@@ -67,3 +67,23 @@ test "nodes nest, and share a spelling only if they share their bytes" (choices:
     expect tree.text_of(node.spelling) == tree.text_of(id)
   }
 }
+
+test "names have one shape if they have the same bytes, and only if just spaces differ" (
+  choices: List<u8>,
+) {
+  parts: List<Text> = [
+    "A<", "A<", "B[", "(", ">", ">", ">", "]", ")", ",", " ", "x", "'", "-", ".h",
+  ]
+  jumble = choices.map(choice => parts[Int(choice) % parts.size]).join("")
+  line = "{jumble} ‘C<{jumble}>’ {jumble.replace(",", " , ")}’{jumble.replace_first("x", "y")}"
+  var tree = Tree.new(line)
+  _ = names_in(edit tree, Span { start: 0, end: line.size })
+
+  var shapes = Map<List<u8>, Id>()
+  for id, node in tree.nodes {
+    expect tree.text_of(node.shape).replace(" ", "") == tree.text_of(id).replace(" ", "")
+    if node.kind is :name {
+      expect shapes.get_or_insert(tree.text_of(id), node.shape) == node.shape
+    }
+  }
+}

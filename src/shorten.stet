@@ -1,5 +1,6 @@
 // Rewrites one error: its aliases' definitions, then its lines, with a line for each difference.
 import ./aliases { Aliases }
+import ./apart
 import ./choose { Choice }
 import ./comparisons
 import ./contrast { Contrast, Difference }
@@ -47,14 +48,19 @@ spec fn is_printing_of(output: [u8], source: [u8]) -> Bool {
 pub fn error(text: [u8], known: Table) -> List<u8> {
   claim if known.is_empty() { is_printing_of(result, text) }
   claim if message.read(text) returns original {
-    is_printing_of(result, text) or any shorter: List<u8> {
-      omit.only_lacks_defaults(shorter, original.tree, known) and is_printing_of(result, shorter)
+    is_printing_of(result, text) or any shorter: omit.Shorter {
+      shorter.only_lacks_defaults(original.tree, known)
+        and is_printing_of(result, shorter.text)
+        and if message.read(shorter.text) returns reread {
+          apart.holds(original.tree, shorter.removed, reread.tree)
+        }
     }
   }
 
   parsed = message.read(text)
   shorter = omit.without_defaults(parsed, known) else return with_aliases(parsed)
-  with_aliases(message.read(shorter))
+  reread = message.read(shorter.text)
+  with_aliases(if apart.holds(parsed.tree, shorter.removed, reread.tree) { reread } else { parsed })
 }
 
 fn with_aliases(take parsed: Message) -> List<u8> {

@@ -31,3 +31,14 @@ test "twins stay apart, wherever each is" (item: Type, allocators: (Allocator, A
     }
   }
 }
+
+test "an error keeps its defaults if cutting them would change how it reads" {
+  for text in [
+    // What's in the parentheses has the same tokens as `less<>`, but isn't a name.
+    "A<(less < >)> less<> less<void>",
+    // Here `->` would take the place of the closing bracket.
+    "vector<x-, Global>",
+  ] {
+    expect shortened(text, "less<T = void>\n{vector_table}") == text
+  }
+}

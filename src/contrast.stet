@@ -152,6 +152,7 @@ fn Contrast.open_difference(edit self, edit tree: Tree, pair: Pair, line: Size) 
   @open_unaligned(tree, difference.left, difference.right)
   @open_first_mismatch(tree, difference.left, difference.right)
   @open_first_mismatch(tree, difference.right, difference.left)
+  @open_later_mismatches(tree, difference.left, difference.right)
   difference
 }
 
@@ -210,6 +211,35 @@ fn Contrast.open_first_mismatch(edit self, tree: Tree, side: [Id], other: [Id]) 
     if is_around { @opened[id] = node.children }
     is_around
   })
+}
+
+// An extra argument or a `*` mustn't hide the differences beside it. So this pairs the two sides by
+// position, and goes on into each pair whose heads are the same. What both sides have may shrink.
+fn Contrast.open_later_mismatches(edit self, tree: Tree, left_side: [Id], right_side: [Id]) {
+  var waiting: List<(List<Id>, List<Id>)> = [(left_side, right_side)]
+  while waiting.pop() is some((lefts, rights)) {
+    for id in unshared(tree, lefts, rights) + unshared(tree, rights, lefts) {
+      @opened[id] = tree.nodes[id].children
+    }
+
+    for index, left in lefts {
+      right = rights.get(index) else break
+      if have_same_shape(tree, left, right) { continue }
+
+      if tree.head_of(left) == tree.head_of(right) {
+        waiting.push((tree.nodes[left].children, tree.nodes[right].children))
+      } else if tree.nodes[left].kind is :phrase {
+        waiting.push((tree.nodes[left].children, [right]))
+      } else if tree.nodes[right].kind is :phrase {
+        waiting.push(([left], tree.nodes[right].children))
+      }
+    }
+  }
+}
+
+fn unshared(tree: Tree, side: [Id], other: [Id]) -> List<Id> {
+  others = outer_shapes(tree, other)
+  side.filter(id => not others.has(tree.nodes[id].shape))
 }
 
 fn Contrast.share(edit self, tree: Tree, id: Id) { @shared_spellings.add(tree.nodes[id].spelling) }

@@ -187,3 +187,19 @@ test "a difference stays in view in arguments that can't be lined up" {
     == input
       + "  differs in argument 1 of tuple: A<Vec<company::Widget>>, b vs A<Vec<company::Gadget>>, c, d\n"
 }
+
+test "a default that goes from just one side hides no later difference" {
+  var known = Table.new()
+  known.add_lines("vec<T, A = Global>")
+  left = "pair<a_long_template<ONE>, a_long_template<THREE>>"
+  right = "pair<a_long_template<TWO>, a_long_template<FOUR>>"
+  input = """
+    expected vec<{left}, Global>, found vec<{right}, Pool>
+    note: a_long_template<THREE> a_long_template<FOUR>
+    """
+  expect error(input, known).utf8_lossy() == """
+    expected vec<{left}>, found vec<{right}, Pool>
+      differs in argument 1 of vec: {left} vs {right}, Pool
+    note: a_long_template<THREE> a_long_template<FOUR>
+    """
+}

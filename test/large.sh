@@ -23,6 +23,12 @@ echo "error: expected Box<$left>, found Box<$right>" > log
 filter
 { cat log; echo "  differs in argument 1 of Box: $left vs $right"; } | cmp - out
 
+# The same depth, where each level has one more argument on the right.
+left="$(nested int)" right="$(repeat 100000 'vector<')long$(repeat 100000 ', Pool>')"
+echo "error: expected $left, found $right" > log
+filter
+head -n 1 out | cmp - log
+
 # A name with very many arguments.
 arguments="$(repeat 100000 'int, ')int"
 echo "error: expected tuple<$arguments, a>, found tuple<$arguments, b>" > log

@@ -1,0 +1,107 @@
+// Generates two types that differ in several places, and compares them with and without a table.
+import ./reader { read_back, shortened }
+import ./samples { Allocator, Type, listing, spelled, standardized, vector_table }
+
+// Both sides of a comparison at once.
+type Both =
+  | same(Type)
+  | different
+  | pair(Both, Both)
+  | function(Both, Both)
+  | pointer(Both, Side?)  // on both sides, or just on one
+  | vector(Both, Allocator, Allocator)
+
+type Side = left | right
+
+// Spells one side. Each place where the sides differ has a number, as in `left_1_` and `right_1_`.
+type Speller { side: Side, is_even: Bool, count: Int = 0, pieces: List<Text> = [] }
+
+// With `is_even`, the sides differ only in the numbered places.
+fn Speller.spell(edit self, both: Both) -> Text {
+  text = match both {
+    :same(value) => spelled(standardized(value))
+    :different => {
+      @count += 1
+      "a_long_template<{@side.name}_{@count}_>"
+    }
+    :pair(first, second) => "pair<{@spell(first)}, {@spell(second)}>"
+    :function(parameter, result) => "fn({@spell(parameter)}) -> Box<{@spell(result)}>"
+    :pointer(to, only) => @spell(to)
+      + if @is_even or only is none or only == @side { "*" } else { "" }
+    :vector(item, on_left, on_right) => {
+      inner = @spell(item)
+      match if @is_even or @side is :left { on_left } else { on_right } {
+        :unwritten if not @is_even => "vector<{inner}>"
+        :unwritten | :global | :standard => "vector<{inner}, Global>"
+        :pool => "vector<{inner}, company::product::Pool>"
+      }
+    }
+  }
+
+  @pieces.push(text)
+  text
+}
+
+type Compared { text: Text, count: Int }
+
+// Every piece of each side recurs in the notes, so any of them is worth an alias.
+fn compared(parts: [Both], is_even: Bool) -> Compared {
+  var left = Speller { side: :left, is_even }, right = Speller { side: :right, is_even }
+  a = parts.map(part => left.spell(part)).join(", ")
+  b = parts.map(part => right.spell(part)).join(", ")
+  headline = "error: expected `outer<company::Shared, {a}>`, found `outer<company::Shared, {b}>`\n"
+  pieces = left.pieces + right.pieces
+  Compared { text: headline + listing(pieces + pieces), count: left.count }
+}
+
+fn expect_in_view(output: Str, count: Int) {
+  shown = output.lines().first_where(line => line.starts_with("error: ")) else panic("lost")
+  for number in 1..=count {
+    expect shown.contains("<left_{number}_>") and shown.contains("<right_{number}_>")
+  }
+
+  expect not shown.contains("Shared")
+}
+
+fn Both.size(self) -> Int {
+  1 + match self {
+    :same(_) | :different => 0
+    :pair(first, second) | :function(first, second) => first.size() + second.size()
+    :pointer(inner, _) | :vector(inner, _, _) => inner.size()
+  }
+}
+
+// The notes repeat every piece, so an error grows much faster than its types do.
+type Part = Both where it.size() <= 40
+type Parts = List<Part> where it.size <= 4
+
+test "every difference stays in view, and is named" (parts: Parts, first: Part) {
+  Compared { text, count } = compared([Both.pair(first, :different)] + parts, is_even: true)
+  named = List.filled_by(count, at => {
+    "  differs in argument 1 of a_long_template: left_{at + 1}_ vs right_{at + 1}_"
+  })
+
+  for table_text in ["", vector_table] {
+    output = shortened(text, table_text)
+    expect_in_view(output, count)
+    expect output.lines().filter(line => line.starts_with("  differs")).join("\n")
+      == named.join("\n")
+    if table_text == "" { expect read_back(output) == text }
+  }
+}
+
+test "every difference stays in view, even if one side has more arguments or a pointer" (
+  parts: Parts,
+  first: Part,
+) {
+  Compared { text, count } = compared([Both.pair(first, :different)] + parts, is_even: false)
+  for table_text in ["", vector_table] { expect_in_view(shortened(text, table_text), count) }
+}
+
+test "a piece that both sides have doesn't put the rest out of step" {
+  widget = Both.same(:widget)
+  item = Both.pair(:pointer(widget, :left), :pair(:different, widget))
+  Compared { text, count } =
+    compared([:vector(:pair(:different, item), :unwritten, :pool)], is_even: false)
+  expect_in_view(shortened(text), count)
+}

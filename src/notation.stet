@@ -55,6 +55,8 @@ pub fn write_alias(edit out: List<u8>, number: Int, dollars: Size) {
 pub fn dollars_for(text: [u8]) -> Size {
   claim is_plain(text, result)
 
+  if text.find('$') is none { return 1 }
+
   var longest = 0, run = 0
   for index, byte in text {
     invariant 0 <= longest <= index and 0 <= run <= index

@@ -138,35 +138,19 @@ fn defaults_in(parsed: Message, known: Table) -> List<Span> {
 
   tree = parsed.tree
   granted = granted_shapes(tree, known)
-  var found = List<Span>()
-  tree.walk(parsed.names(), id => {
+  var found = List<Span>(), waiting = parsed.names()
+  while waiting.pop() is some(id) {
     invariant every span in found { holds_defaults(tree, known, span) }
 
-    if granted.has(tree.nodes[id].shape) and not is_member(tree, id) {
-      if defaults_of(tree, known, id) is some(span) { found.push(span) }
-    }
-
-    true
-  })
-
-  found.sort_by_int(span => span.start)
-  var outermost = List<Span>()
-  for span in found {
-    invariant every kept in outermost { holds_defaults(tree, known, kept) }
-
-    // Otherwise it's inside an argument that's gone.
-    if span.start >= (outermost.last()?.end else 0) { outermost.push(span) }
+    arguments = tree.nodes[id].children
+    may_shorten = granted.has(tree.nodes[id].shape) and not is_member(tree, id)
+    count = if may_shorten { known.needed_count(tree, id) } else { arguments.size }
+    if count < arguments.size { found.push(arguments_after(tree, id, count)) }
+    waiting.extend(arguments[..count])
   }
 
-  outermost
-}
-
-fn defaults_of(tree: Tree, known: Table, name: Id) -> Span? {
-  claim if result is some(span) { holds_defaults(tree, known, span) }
-
-  count = known.needed_count(tree, name)
-  if count == tree.nodes[name].children.size { return none }
-  arguments_after(tree, name, count)
+  found.sort_by_int(span => span.start)
+  found
 }
 
 fn cut_out(text: [u8], spans: [Span]) -> List<u8> {

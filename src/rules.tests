@@ -42,6 +42,16 @@ test "any jumble reads back to itself" (choices: List<u8>) {
   expect read_back(shortened(text)) == text
 }
 
+test "any jumble loses nothing but defaults" (choices: List<u8>) {
+  jumble = choices.map(choice => scraps[Int(choice) % scraps.size]).join("")
+  text = "expected B[{jumble}, x] found a_rather_long_name<{jumble}>\n{jumble}\n"
+  output = shortened(text, "a_rather_long_name<T = x, U = x>\nB[T, U = x]")
+  expect without_arguments(read_back(output)) == without_arguments(text)
+}
+
+// Drops the bytes that those defaults could have.
+fn without_arguments(text: Str) -> Text { text.replace("x", "").replace(",", "").replace(" ", "") }
+
 test "any bytes without a bracket pass through" (bytes: List<u8>) {
   text = bytes.filter(byte => byte is not '<' | '[')
   expect shorten.error(text + text, Table.new()) == text + text

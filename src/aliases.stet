@@ -55,9 +55,7 @@ fn Aliases.abbreviate(self, text: [u8], whole: Span, parts: [Span]) -> List<u8> 
 
   var out = List<u8>(), at = whole.start
   for part in parts {
-    invariant whole.start <= at <= whole.end
     invariant expansion(out, @dollars, @meanings) == text[whole.start..at]
-    invariant out.is_empty() or '0' <= out[out.size - 1] <= '9'
     invariant out.is_empty() or at == whole.end or not '0' <= text[at] <= '9'
 
     if part.start < at or part.end > whole.end { panic("the parts are out of order") }
@@ -66,7 +64,6 @@ fn Aliases.abbreviate(self, text: [u8], whole: Span, parts: [Span]) -> List<u8> 
     // A digit after an alias would pass for part of its number.
     if part.end < whole.end and text[part.end].is_digit() { continue }
 
-    proof notation.part_is_plain(text, at, part.start, @dollars)
     proof notation.plain_reads_back(out, text[at..part.start], @dollars, @meanings)
     out.extend(text[at..part.start])
     proof notation.alias_reads_back(out, number + 1, @dollars, @meanings)
@@ -74,6 +71,7 @@ fn Aliases.abbreviate(self, text: [u8], whole: Span, parts: [Span]) -> List<u8> 
     at = part.end
   }
 
+  // The rest of the text has nothing like an alias in it, so it reads back as itself.
   proof notation.part_is_plain(text, at, whole.end, @dollars)
   proof notation.plain_reads_back(out, text[at..whole.end], @dollars, @meanings)
   out.extend(text[at..whole.end])

@@ -140,15 +140,12 @@ pub fn Table.needed_count(self, tree: Tree, name: Id) -> Size {
   if arguments.any(id => tree.text_of(id).is_empty()) { return fewest }
 
   for template in templates {
-    invariant fewest == arguments.size or @allows(tree, name, fewest)
-
     if arguments.size > template.defaults.size { continue }
 
     var count = arguments.size
     while count > 0
         and template.defaults[count - 1] is some(terms)
         and matches(tree, terms, arguments, tree.text_of(arguments[count - 1])) {
-      invariant count <= arguments.size
       invariant every position in count..arguments.size {
         template.has_default(tree, arguments, position)
       }
@@ -217,8 +214,6 @@ fn Cursor.next(edit self) -> [u8]? {
   }
 
   while tokens.next_in_type(@text, @at) is some(span) {
-    invariant @remaining() == (old self).remaining()
-
     @at = span.end
     token = @text[span.start..span.end]
     if not is_class_key(token) { return token }

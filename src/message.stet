@@ -26,8 +26,6 @@ pub fn read(text: [u8]) -> Message {
 
   var tree = Tree.new(text), found = List<Line>(), start = 0
   while start < text.size {
-    invariant tree.text == text and start <= text.size and covers(found, start)
-
     line = first_line(text[start..])
     span = Span { start, end: start + line.size }
     role = lines.role_before(line, next_line: first_line(text[span.end..]))

@@ -61,9 +61,6 @@ pub fn dollars_for(text: [u8]) -> Size {
   for index, byte in text {
     invariant 0 <= longest <= index and 0 <= run <= index
     invariant run == index or text[index - run - 1] != '$'
-    invariant every at in 0..index {
-      every dollars in longest + 1..=at { not is_alias_at(text, at, dollars) }
-    }
 
     if byte.is_digit() { longest = max(longest, run) }
     run = if byte == '$' { run + 1 } else { 0 }

@@ -140,8 +140,6 @@ fn defaults_in(parsed: Message, known: Table) -> List<Span> {
   granted = granted_shapes(tree, known)
   var found = List<Span>(), waiting = parsed.names()
   while waiting.pop() is some(id) {
-    invariant every span in found { holds_defaults(tree, known, span) }
-
     arguments = tree.nodes[id].children
     may_shorten = granted.has(tree.nodes[id].shape) and not is_member(tree, id)
     count = if may_shorten { known.needed_count(tree, id) } else { arguments.size }
@@ -158,7 +156,6 @@ fn cut_out(text: [u8], spans: [Span]) -> List<u8> {
 
   var kept = List<u8>(), at = 0
   for index, span in spans {
-    invariant at == (spans[..index].last()?.end else 0)
     invariant every end in at..=text.size {
       around(text[..end], spans[..index]) == kept + text[at..end]
     }

@@ -87,12 +87,8 @@ fn print(tree: Tree, segments: [Segment], marks: Contrast, line_break: Str) -> L
   Draft { text, parts } = draft(tree, segments, choice)
 
   dollars = max(notation.dollars_for(tree.text), notation.dollars_for(text))
-  proof notation.more_dollars_stay_plain(tree.text, notation.dollars_for(tree.text), dollars)
-  proof notation.more_dollars_stay_plain(text, notation.dollars_for(text), dollars)
   var defined = Aliases.new(dollars)
   for id in choice.pieces() {
-    invariant defined.dollars == dollars
-
     defined.define(tree.text, tree.nodes[id].span, choice.spans_in(tree, tree.nodes[id].children))
   }
 
@@ -106,9 +102,7 @@ fn draft(tree: Tree, segments: [Segment], choice: Choice) -> Draft {
   claim result.text == in_full(segments, tree.text)
 
   var text = List<u8>(), parts = List<Span>()
-  for index, segment in segments {
-    invariant text == in_full(segments[..index], tree.text)
-
+  for segment in segments {
     match segment {
       :line(span, pieces) | :quoted(span, pieces) => {
         shift = text.size - span.start

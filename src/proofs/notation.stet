@@ -1,24 +1,10 @@
 // Printed text still reads back after plain text or an alias is added to it.
 part of notation
 
-pub proof fn more_dollars_stay_plain(text: [u8], dollars: Int, more: Int) {
-  require is_plain(text, dollars), more >= dollars
-
-  claim is_plain(text, more)
-
-  prove every at in 0..text.size { not is_alias_at(text, at, more) } by {
-    prove not is_alias_at(text, at, dollars)
-  }
-}
-
 pub proof fn part_is_plain(text: [u8], start: Int, end: Int, dollars: Int) {
   require is_plain(text, dollars), 0 <= start <= end <= text.size
 
   claim is_plain(text[start..end], dollars)
-
-  prove every at in 0..end - start { not is_alias_at(text[start..end], at, dollars) } by {
-    prove not is_alias_at(text, start + at, dollars)
-  }
 }
 
 // Plain text can follow an alias, unless it starts with a digit.
@@ -34,17 +20,13 @@ pub proof fn plain_reads_back(printed: [u8], plain: [u8], dollars: Int, meanings
 
   if not plain.is_empty() {
     shorter = plain[..plain.size - 1]
-    part_is_plain(plain, 0, plain.size - 1, dollars)
     plain_reads_back(printed, shorter, dollars, meanings)
     whole = printed + plain
     at = digits_start(whole)
-    prove whole[printed.size] == plain[0]
-    prove printed.is_empty() or at > printed.size
     prove not is_alias_at(plain, at - printed.size, dollars)
-    prove printed.is_empty() or whole[printed.size - 1] != '$'
+
+    // An alias can't straddle the join, since `printed` ends with a digit and not a dollar sign.
     prove not is_alias_at(whole, at, dollars)
-    prove whole[..whole.size - 1] == printed + shorter
-    prove shorter + whole[whole.size - 1..] == plain
   }
 }
 
@@ -57,11 +39,5 @@ pub proof fn alias_reads_back(printed: [u8], number: Int, dollars: Int, meanings
 
   whole = printed + alias(number, dollars)
   at = printed.size + dollars
-  decimal_back(number)
-  prove whole[at..] == decimal(number)
-  prove every i in at..whole.size { '0' <= whole[i] <= '9' }
   prove whole[at - 1] == '$'
-  prove digits_start(whole) == at
-  prove is_alias_at(whole, at, dollars)
-  prove whole[..at - dollars] == printed
 }

@@ -4,6 +4,9 @@
 - **Is an aka compared with a type that has no brackets, in a wording that README.md doesn't list?**
   Taken as yes, if both are quoted on one line, as in `from 'int' to 'Row' {aka 'vector<T>'}`. So
   `vector<` stays in view there. With no aka, such a line isn't seen as a comparison.
+- **Should two types with different outer names be lined up inside?** Taken as no: they differ at
+  their names. So in javac's `HashMap<K, List<Set<Long>>>` against `Map<K, List<Set<Integer>>>`,
+  `Long` and `Integer` may be inside aliases, though they're the real mismatch.
 
 ## Rules that must always hold
 1. Two different types never shorten to the same text within one error.
@@ -38,14 +41,20 @@
 - Only trailing defaults are removed. `const K` in a table doesn't match if K is a pointer, a
   reference or a function. A name that follows `::` or `.`, as in `A<B>::vector<…>`, isn't looked up.
 - If two different names could shorten to the same text, the first gets it and the other stays whole.
+- A name that isn't shortened still counts as one of its error's types, unless it's in source code
+  or a progress line. An error keeps all its defaults if cutting them would change how it parses.
 - A comparison is recognized by English words, such as "expected … found" or "convert … to".
 - An aka counts inside the quotes too, as an old GCC writes it: `‘Row {aka vector<T>}’`.
 - `from type A to type B` counts as `from A to B`. In Go's `type T constrained by C`, A is just T.
 - If two compared arguments can't be lined up, as with `A<x>*` and `A<y>&`, the first place where
-  they differ stays in view, unless it's in a piece that both have. What follows may get aliases.
+  they differ stays in view. So do later ones, as long as names in the same position have the same
+  head. A piece that both have may still get an alias, and so may the inside of one with no partner.
 - A `differs` line follows the comparison and its excerpt, with the sides in the message's order.
   Each difference is named once per error. Types with different outer names get no such line.
 - Color codes pass through. A name with one inside isn't shortened, and its error keeps its defaults.
 - A bracketed name that looks like part of a path, such as `gen/a<b>` or `a<b>.cpp`, is left alone,
-  and so is a type that contains it.
+  and so is a type that contains it. A file name with a space outside its brackets is only known at
+  the start of a line, in front of a line number, and with no quotation mark in it.
+- Source code is known by its margin, or by a line of just `^` and `~` under it. With no margin, a
+  line of code that reads like a headline begins a new error, though it's still left untouched.
 - Added lines end with CR LF if the error's first line does.

@@ -51,21 +51,37 @@ The name has to be spelled as the compiler spells it. If compilers write a defau
 give the name a line for each. Spacing doesn't matter, and nor do `class` and `struct`.
 
 ## What's proved, and what's tested
-Proved:
-- Putting aliases into a line, and expanding them again, gives back exactly the same bytes. A
-  definition uses only earlier aliases, and no text gets two aliases. Choosing them, and printing
-  them as `$1` with the definitions first and no clash with the error's own text, are only tested.
-- Of the names in an error that ask to lose their defaults, or have none, two with different heads
-  or lists of arguments never end up with the same ones. A name is only refused if a different one
-  has or wants its short form. Finding the names and cutting the text are only tested, so the whole
-  rule, that different types never shorten to the same text, rests on tests too.
-- Dividing the log into errors loses, repeats and moves no byte. Where it divides is only tested.
+The proofs and the check are about one error at a time, and about bytes, color codes included.
 
-Tested, with examples, generated types and jumbled text:
-- The printed output, with its aliases expanded and its added lines dropped, is the input.
-- Defaults that match the table are removed, and nothing else is.
-- File names, line numbers, source excerpts and broken brackets are left alone.
-- A difference between compared types stays in view, and is named.
+Proved:
+- An error's output starts with one `let` line for each alias, numbered from 1. No text gets two
+  aliases, and a definition uses only those above it. All that looks like an alias in the output is
+  one, and expands to exactly what it replaced, even if the error has a `$1` of its own. Choosing
+  the pieces, and that each fits on one line, are only tested.
+- With its aliases expanded, the output has all of the error in order, apart from removed arguments.
+  With no table, none are removed. What's added, and that it goes between lines, are only tested.
+- All that's cut from an error is the last arguments of some names, and one line of the table gives
+  each name's as its defaults, token for token, apart from spacing, `class` and `struct`. Reading
+  the table, and finding the names, arguments and tokens, are only tested. So are the exceptions for
+  `const K` and for members, and that every default which can go does.
+- Of the names in an error that ask to lose their defaults, or have none, two with different heads
+  or lists of arguments are never granted the same ones. A name is only refused if a different one
+  has or wants its short form.
+- Dividing the log into errors loses, repeats and moves no byte. Where it divides, and reading and
+  writing the log, are only tested.
+
+Checked on every error that loses an argument:
+- Different types never shorten to the same text. The cut text is parsed again, and unless names
+  that differed still do, at any depth, the error keeps its defaults. It's proved that this check
+  is never skipped, and that it compares every pair that it's given. That the parser finds the
+  names, and tells which are alike, is only tested.
+
+Only tested, with examples, generated types and jumbled text:
+- File names, line numbers, source excerpts, progress lines and broken names are printed as they
+  came, even where the same text is shortened elsewhere in the error.
+- Each error in a log of several defines its own aliases.
+- Every difference between compared types stays in view, at any depth and with or without a table,
+  and is named if the types line up. NOTES.md says what may shrink if they don't.
 - In the wordings listed above, and with an aka, nothing but the two types is compared.
 - The built program handles names 100,000 levels deep, and a log of 200,000 errors.
 

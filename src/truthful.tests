@@ -33,3 +33,65 @@ test "a name is only set against the one in the same position" {
       + "‘P<{on}int{off},{on}std::vector<long int>{off}>’\n"
   ) == []
 }
+
+// Two types at once, whose outermost brackets aren't a name's.
+type Outer =
+  | boxes  // a Box on each side
+  | box_on(Side)
+  | plain
+  | tuple(Outer, Outer)
+  | tuple_on(Side, Outer)  // The other side has a Box in its place.
+  | function(Outer, Outer)
+
+type Side = left | right
+
+// Gives each Box a number, which it shares only with the Box in its position on the other side.
+type Writer { function: Str, count: Int = 0, matched: List<Int> = [] }
+
+fn Writer.write(edit self, outer: Outer) -> (Text, Text) {
+  @count += 1
+  number = @count
+  (left, right) = ("Box[l{number}]", "Box[r{number}]")
+  match outer {
+    :boxes => {
+      @matched.push(number)
+      (left, right)
+    }
+    :box_on(side) => if side is :left { (left, "int") } else { ("int", right) }
+    :plain => ("int", "int")
+    :tuple(first, second) => @write_two("(ONE, TWO)", first, second)
+    :tuple_on(side, item) => {
+      before = @matched.size
+      (a, b) = @write(item)
+      @matched.truncate(before)
+      if side is :left { ("({a}, int)", right) } else { (left, "({b}, int)") }
+    }
+    :function(parameter, result) => @write_two(@function, parameter, result)
+  }
+}
+
+fn Writer.write_two(edit self, layout: Str, first: Outer, second: Outer) -> (Text, Text) {
+  (a, b) = @write(first)
+  (c, d) = @write(second)
+  (layout.replace("ONE", a).replace("TWO", c), layout.replace("ONE", b).replace("TWO", d))
+}
+
+table Compiler | function: Str               | wording: Str {
+  gcc          | "void (*)(ONE, TWO)"        | "a.cpp:1:2: error: could not convert ‘f(1, 2)’ from ‘LEFT’ to ‘RIGHT’"
+  gcc_aka      | "void (*)(ONE, TWO)"        | "a.cpp:1:2: error: no match (operand types are ‘F’ \{aka ‘LEFT’} and ‘RIGHT’)"
+  msvc         | "void (__cdecl *)(ONE,TWO)" | "a.cpp(1,2): error C2664: 'f(A,B)': cannot convert argument 2 from 'LEFT' to 'RIGHT'"
+  rustc        | "fn(&'a u8, ONE) -> [TWO]"  | "  | ^ expected `LEFT`, found `RIGHT`"
+  rustc_note   | "fn(ONE) -> (TWO,)"         | "  = note: expected `LEFT`\n             found `RIGHT`"
+  javac        | "(ONE,TWO)"                 | "  required: int,LEFT\n  found:    long,RIGHT"
+  go           | "func(ONE) (TWO, error)"    | "./a.go:1:2: cannot use f(1, 2) (value of type LEFT) as RIGHT value in assignment"
+  typescript   | "\{ a: ONE; b: TWO; }"      | "a.ts(1,2): error TS2322: Type 'LEFT' is not assignable to type 'RIGHT'."
+}
+
+test "the names in one position are set against each other, and no others are" (outer: Outer) {
+  for compiler in Compiler.all {
+    var writer = Writer { function: compiler.function }
+    (left, right) = writer.write(outer)
+    expect named_in(compiler.wording.replace("LEFT", left).replace("RIGHT", right) + "\n")
+      == writer.matched.map(number => "1 of Box: l{number} vs r{number}")
+  }
+}

@@ -51,6 +51,8 @@
   head. A piece that both have may still get an alias, and so may the inside of one with no partner.
 - A `differs` line follows the comparison and its excerpt, with the sides in the message's order.
   Each difference is named once per error. Types with different outer names get no such line.
+- In a tuple, a function's type or a list of arguments, a `differs` line is only about two names in
+  the same position. If one side has more names with that head there, none of them gets a line.
 - Color codes pass through. A name with one inside isn't shortened, and its error keeps its defaults.
 - A bracketed name that looks like part of a path, such as `gen/a<b>` or `a<b>.cpp`, is left alone,
   and so is a type that contains it. A file name with a space outside its brackets is only known at

@@ -1,12 +1,18 @@
 // Finds where a message sets one type against another, from the words around them.
 import ./message { Line, Message }
+import ./partners { Side }
 import ./sentence { Sentence }
 import ./tokens { Span }
 import ./tree { Id, Tree }
 import ./wordings
 
 // A side can have several names, as in `(Vec<A>, Vec<B>)`, or none, as in `int`.
-pub data Comparison { left: List<Id>, right: List<Id>, last_line: Size }
+pub data Comparison {
+  left: List<Id>,
+  right: List<Id>,
+  partners: List<(Id, Id)>,  // the names that stand in the same position on each side
+  last_line: Size,
+}
 
 // A line only compares types if one of its words starts like this.
 const cue_stems: List<Text> = [
@@ -38,20 +44,36 @@ pub fn find(parsed: Message) -> List<Comparison> {
 
     Reading { sides, has_plain_side } = read_sides(parsed.tree, line, gaps)
     if sides is [right] and is_continued and above is some(left) {
-      found.push(Comparison { left, right, last_line: index })
+      found.push(between(parsed, left, right, first_line: index - 1, last_line: index))
     } else if has_cue {
       if sides is [left] {
         unpaired = left
-        if has_plain_side { found.push(Comparison { left, right: [], last_line: index }) }
+        if has_plain_side { found.push(between(parsed, left, [], index, index)) }
       }
 
       for at in 1..sides.size {
-        found.push(Comparison { left: sides[at - 1], right: sides[at], last_line: index })
+        found.push(between(parsed, sides[at - 1], sides[at], index, index))
       }
     }
   }
 
   found
+}
+
+fn between(
+  parsed: Message,
+  left: [Id],
+  right: [Id],
+  first_line: Size,
+  last_line: Size,
+) -> Comparison {
+  pairs = partners.find(
+    parsed.tree,
+    Side { line: parsed.lines[first_line], names: left },
+    Side { line: parsed.lines[last_line], names: right },
+  )
+
+  Comparison { left, right, partners: pairs, last_line }
 }
 
 type Reading {

@@ -31,47 +31,76 @@ type Pair { left: Id, right: Id, place: Place }
 pub fn of(edit tree: Tree, found: [Comparison]) -> Contrast {
   var contrast = Contrast {}
   for comparison in found {
-    pairs = pairs_by_head(tree, comparison)
-    for pair in pairs { contrast.line_up(edit tree, pair, comparison.last_line) }
+    for (left, right) in comparison.partners {
+      for difference in contrast.line_up(edit tree, left, right, comparison.last_line) {
+        contrast.report(tree, difference)
+      }
+    }
 
-    // Names with different heads differ at the very start, but may still share their contents.
-    paired = Set.of(pairs.map(pair => pair.left) + pairs.map(pair => pair.right))
-    lefts = comparison.left.filter(id => not paired.has(id))
-    rights = comparison.right.filter(id => not paired.has(id))
-    contrast.open_unaligned(tree, lefts, rights)
+    (lefts, rights) = unpaired(comparison.left, comparison.right, comparison.partners)
+    contrast.open_without_partners(edit tree, lefts, rights, comparison.last_line)
   }
 
   contrast
 }
 
-// Pairs the first `vector<` on the left with the first on the right, and so on.
-fn pairs_by_head(tree: Tree, comparison: Comparison) -> List<Pair> {
-  var waiting = Map<List<u8>, List<Id>>(), pairs = List<Pair>()
-  for right in reverse comparison.right {
-    waiting.get_or_insert(tree.head_of(right), []).push(right)
-  }
+// One name may still be meant for another with the same head, as when an argument is missing. So
+// their differences stay in view, but they aren't named.
+fn Contrast.open_without_partners(
+  edit self,
+  edit tree: Tree,
+  lefts: [Id],
+  rights: [Id],
+  line: Size,
+) {
+  guesses = pairs_by_head(tree, lefts, rights)
+  for (left, right) in guesses { _ = @line_up(edit tree, left, right, line) }
 
-  for left in comparison.left {
-    if edit waiting.get(tree.head_of(left)) is some(rights) and rights.pop() is some(right) {
-      pairs.push(Pair { left, right, place: Place { name: left, argument: 0 } })
+  // Names with different heads differ at the very start, but may still share their contents.
+  (other_lefts, other_rights) = unpaired(lefts, rights, guesses)
+  @open_unaligned(tree, other_lefts, other_rights)
+}
+
+fn unpaired(lefts: [Id], rights: [Id], pairs: [(Id, Id)]) -> (List<Id>, List<Id>) {
+  paired = Set.of(pairs.map(pair => pair.0) + pairs.map(pair => pair.1))
+  (lefts.filter(id => not paired.has(id)), rights.filter(id => not paired.has(id)))
+}
+
+// Pairs the first `vector<` on the left with the first on the right, and so on.
+fn pairs_by_head(tree: Tree, lefts: [Id], rights: [Id]) -> List<(Id, Id)> {
+  var waiting = Map<List<u8>, List<Id>>(), pairs = List<(Id, Id)>()
+  for right in reverse rights { waiting.get_or_insert(tree.head_of(right), []).push(right) }
+
+  for left in lefts {
+    if edit waiting.get(tree.head_of(left)) is some(others) and others.pop() is some(right) {
+      pairs.push((left, right))
     }
   }
 
   pairs
 }
 
-fn Contrast.line_up(edit self, edit tree: Tree, whole: Pair, line: Size) {
-  var waiting: List<Pair> = [whole]
+// Takes two names with the same head, keeps their differences in view, and returns them.
+fn Contrast.line_up(
+  edit self,
+  edit tree: Tree,
+  left: Id,
+  right: Id,
+  line: Size,
+) -> List<Difference> {
+  var found = List<Difference>()
+  var waiting: List<Pair> = [Pair { left, right, place: Place { name: left, argument: 0 } }]
   while waiting.pop() is some(pair) {
     if have_same_shape(tree, pair.left, pair.right) {
       @share(tree, pair.left)
     } else if have_same_outline(tree, pair.left, pair.right) {
       waiting.append(@open_in_step(edit tree, pair).reversed())
     } else {
-      difference = @open_difference(edit tree, pair, line)
-      @report(tree, difference)
+      found.push(@open_difference(edit tree, pair, line))
     }
   }
+
+  found
 }
 
 // A type can repeat a difference, and a note can repeat a comparison, but one account is enough.

@@ -57,17 +57,10 @@ fn Parser.open(edit self, text: [u8], head: Span) {
   @frames.push(Frame {
     kind: if is_name { :name } else { :brackets },
     head,
-    closer: closer_of(opener),
+    closer: tokens.closer_of(opener),
     first_comma: @commas.size,
     first_group: @groups.size,
   })
-}
-
-table closer_of(opener: u8) -> u8 {
-  '<'  => '>'
-  '['  => ']'
-  '('  => ')'
-  else => '}'
 }
 
 // Treats all but the outer `keep` open brackets as plain text.

@@ -53,6 +53,13 @@ pub fn token_at(line: [u8], at: Size, in_type: Bool) -> Token {
   Token { kind, end: at + size }
 }
 
+pub table closer_of(opener: u8) -> u8 {
+  '<'  => '>'
+  '['  => ']'
+  '('  => ')'
+  else => '}'
+}
+
 fn may_start_literal(line: [u8], at: Size) -> Bool { at == 0 or before_literal.has(line[at - 1]) }
 
 // Measures a string, a character or a lifetime.

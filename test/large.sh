@@ -29,6 +29,12 @@ echo "error: expected $left, found $right" > log
 filter
 head -n 1 out | cmp - log
 
+# Very many names, each a level deeper in a tuple.
+tuple() { repeat 100000 '(A<x>, '; printf '%s' "$1"; repeat 100000 ')'; }
+echo "error: expected $(tuple 'A<int>'), found $(tuple 'A<long>')" > log
+filter
+{ cat log; echo '  differs in argument 1 of A: int vs long'; } | cmp - out
+
 # A name with very many arguments.
 arguments="$(repeat 100000 'int, ')int"
 echo "error: expected tuple<$arguments, a>, found tuple<$arguments, b>" > log

@@ -1,0 +1,167 @@
+// Works out which names on the two sides of a comparison stand in the same position. A side isn't
+// always one name: it may be a tuple, a function's type or a list of arguments.
+import ./message { Line }
+import ./tokens { Span }
+import ./tree { Id, Tree }
+
+// Some of a line's names, in order.
+pub data Side { line: read Line, names: [Id] }
+
+// Pairs the names that have the same head and position, in the order of the left side. If the sides
+// have different numbers of those, there's no telling which goes with which.
+pub fn find(tree: Tree, left: Side, right: Side) -> List<(Id, Id)> {
+  var pairs = List<(Id, Id)>()
+  if left.names.is_empty() or right.names.is_empty() { return pairs }
+
+  var positions = Positions {}
+  lefts = positions.group(tree, left)
+  rights = positions.group(tree, right)
+  for key, names in lefts {
+    others = rights.get(key) else continue
+    if others.size != names.size { continue }
+    for index, name in names { pairs.push((name, others[index])) }
+  }
+
+  pairs.sort_by_int(pair => pair.0)
+  pairs
+}
+
+// A number for a way in through a type's brackets, so that deep ones are quick to compare.
+type Position = Size
+
+type Step = outermost(item: Size) | inside(outer: Position, opening: Opening, item: Size)
+
+type Positions { numbers: Map<Step, Position> = Map() }
+
+fn Positions.group(edit self, tree: Tree, side: Side) -> Map<(List<u8>, Position), List<Id>> {
+  var scan = Scan {}, spots = List<Spot>()
+  for index, gap in tree.gaps(surroundings(tree, side), side.names) {
+    if index > 0 { spots.push(scan.spot()) }
+    scan.read(tree.text[..gap.end], gap.start)
+  }
+
+  var outers = List<Position>()
+  for bracket in scan.brackets { outers.push(@number(bracket.spot, scan.brackets, outers)) }
+
+  var groups = Map<(List<u8>, Position), List<Id>>()
+  for index, name in side.names {
+    position = @number(spots[index], scan.brackets, outers)
+    groups.get_or_insert((copy tree.head_of(name), position), []).push(name)
+  }
+
+  groups
+}
+
+// `outers` has the position of each bracket that opened before `spot`.
+fn Positions.number(edit self, spot: Spot, brackets: [Bracket], outers: [Position]) -> Position {
+  step: Step = if spot.bracket is some(at)
+      and brackets[at].is_closed
+      and not brackets[at].is_prose {
+    :inside(outers[at], brackets[at].opening, spot.item)
+  } else {
+    :outermost(spot.outermost_item)
+  }
+
+  next = @numbers.size
+  @numbers.get_or_insert(step, next)
+}
+
+// Stops at the names before and after, so that a bracket around both sides belongs to neither.
+fn surroundings(tree: Tree, side: Side) -> Span {
+  Span { start, end } = tree.span_of(side.names)
+  names = side.line.names
+  before = names.get(names.partition_point(id => tree.nodes[id].span.start < start) - 1)
+  after = names.get(names.partition_point(id => tree.nodes[id].span.start < end))
+  Span {
+    start: before.map(id => tree.nodes[id].span.end) else side.line.span.start,
+    end: after.map(id => tree.nodes[id].span.start) else side.line.span.end,
+  }
+}
+
+// A function's results aren't its parameters, though both may be in parentheses.
+type Opening { closer: u8, is_result: Bool }
+
+type Bracket {
+  opening: Opening,
+  spot: Spot,
+  item: Size = 0,
+  is_closed: Bool = false,
+  is_prose: Bool = false,  // as in `(value of type A)` or `{aka 'A'}`
+}
+
+// Where something is, until it's known whether the bracket around it is part of a type.
+type Spot { bracket: Size?, item: Size, outermost_item: Size }
+
+type Scan {
+  brackets: List<Bracket> = [],
+  open: List<Size> = [],
+  outermost_item: Size = 0,  // javac lists arguments with no brackets or spaces, as in `int,A<B>`
+}
+
+fn Scan.spot(self) -> Spot {
+  bracket = @open.last()
+  Spot {
+    bracket,
+    item: bracket.map(at => @brackets[at].item) else 0,
+    outermost_item: @outermost_item,
+  }
+}
+
+// Reads `text` from `start` on. It has no names there.
+fn Scan.read(edit self, text: [u8], start: Size) {
+  var at = start
+  while at < text.size {
+    token = tokens.token_at(text, at, in_type: true)
+    match token.kind {
+      :opener => @enter(text[at], before: text[..at])
+      :closer => @leave(text[at])
+      :comma => @outermost_item += 1
+      :space => @outermost_item = 0
+      :word | :joiner | :boundary | :other => {}
+    }
+
+    if @open.last() is some(inner) {
+      if text[at] is ',' | ';' { @brackets[inner].item += 1 }
+      if is_prose(text, at, token.kind) { @brackets[inner].is_prose = true }
+    }
+
+    at = token.end
+  }
+}
+
+fn Scan.enter(edit self, opener: u8, before: [u8]) {
+  is_result = before is [.., ')', ' '] | [.., '-' | '=', '>', ' ']
+  bracket = Bracket {
+    opening: Opening { closer: tokens.closer_of(opener), is_result },
+    spot: @spot(),
+  }
+
+  @open.push(@brackets.size)
+  @brackets.push(bracket)
+}
+
+fn Scan.leave(edit self, closer: u8) {
+  while @open.last() is some(at) {
+    wanted = @brackets[at].opening.closer
+
+    // In `(a<b)`, the angle bracket is a comparison. Any other stray closer is just text.
+    if wanted != closer and wanted != '>' { return }
+
+    @open.truncate(@open.size - 1)
+    if wanted == closer {
+      @brackets[at].is_closed = true
+      return
+    }
+  }
+}
+
+// Says whether the token at `at` is the compiler's own, and couldn't be part of a type.
+fn is_prose(text: [u8], at: Size, kind: tokens.Kind) -> Bool {
+  rest = text[at..]
+  match kind {
+    :boundary => rest[0] != 0x1b
+    :word =>
+      (rest.starts_with("type ") or rest.starts_with("aka ")) and not text[..at].ends_with(":")
+    _ => false
+  }
+}

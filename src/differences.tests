@@ -105,3 +105,23 @@ test "a piece that both sides have doesn't put the rest out of step" {
     compared([:vector(:pair(:different, item), :unwritten, :pool)], is_even: false)
   expect_in_view(shortened(text), count)
 }
+
+test "a difference stays in view under different outer names" {
+  javac = """
+    F.java:5: error: method t in class F cannot be applied to given types;
+      required: Map<String,List<Set<CustomerAccount>>>
+      found:    HashMap<String,List<Set<SupplierAccount>>>
+      reason: argument mismatch; HashMap<String,List<Set<SupplierAccount>>> cannot be converted to Map<String,List<Set<CustomerAccount>>>
+    """
+  expect shortened(javac) == javac
+}
+
+test "a difference stays in view after an expression that has one of the types" {
+  (wanted, actual) = ("Box[Pair[Customer, int]]", "Box[Pair[Customer, uint]]")
+  for types in [
+    "(mismatched types {actual} and {wanted})",
+    "(value of type {actual}) to type {wanted}",
+  ] {
+    expect shortened("./g.go:6:30: cannot convert {wanted}\{}.up() {types}").ends_with(types)
+  }
+}

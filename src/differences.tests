@@ -45,11 +45,17 @@ fn Speller.spell(edit self, both: Both) -> Text {
 type Compared { text: Text, count: Int }
 
 // Every piece of each side recurs in the notes, so any of them is worth an alias.
-fn compared(parts: [Both], is_even: Bool) -> Compared {
+fn compared(
+  parts: [Both],
+  is_even: Bool,
+  wording: Str = "expected `outer<LEFT>`, found `outer<RIGHT>`",
+) -> Compared {
   var left = Speller { side: :left, is_even }, right = Speller { side: :right, is_even }
   a = parts.map(part => left.spell(part)).join(", ")
   b = parts.map(part => right.spell(part)).join(", ")
-  headline = "error: expected `outer<company::Shared, {a}>`, found `outer<company::Shared, {b}>`\n"
+  headline = "error: {wording}\n"
+    .replace("LEFT", "company::Shared, {a}")
+    .replace("RIGHT", "company::Shared, {b}")
   pieces = left.pieces + right.pieces
   Compared { text: headline + listing(pieces + pieces), count: left.count }
 }
@@ -96,6 +102,29 @@ test "every difference stays in view, even if one side has more arguments or a p
 ) {
   Compared { text, count } = compared([Both.pair(first, :different)] + parts, is_even: false)
   for table_text in ["", vector_table] { expect_in_view(shortened(text, table_text), count) }
+}
+
+// In each of these, no two names can be said to differ in a certain argument.
+const loose_wordings: List<Text> = [
+  "incompatible types: HashMap<LEFT> cannot be converted to Map<RIGHT>",
+  "expected `(HashMap<LEFT>, Set<a>)`, found `(Map<RIGHT>, TreeSet<a>)`",
+  "expected `(outer<LEFT>, int)`, found `(int, outer<RIGHT>)`",
+  "cannot convert outer<x>() + outer<y>() (value of type outer<LEFT>) to type outer<RIGHT>",
+  "cannot convert other<x>() (value of type HashMap<LEFT>) to type Map<RIGHT>",
+  "expected outer<LEFT>, found outer<RIGHT> in outer<x>",
+]
+
+test "every difference stays in view, even if the sides' outer names don't line up" (
+  parts: Parts,
+  first: Part,
+  is_even: Bool,
+) {
+  for wording in loose_wordings {
+    Compared { text, count } = compared([Both.pair(first, :different)] + parts, is_even, wording)
+    output = shortened(text)
+    expect_in_view(output, count)
+    expect not output.contains("  differs") and read_back(output) == text
+  }
 }
 
 test "a piece that both sides have doesn't put the rest out of step" {

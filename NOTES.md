@@ -4,9 +4,6 @@
 - **Is an aka compared with a type that has no brackets, in a wording that README.md doesn't list?**
   Taken as yes, if both are quoted on one line, as in `from 'int' to 'Row' {aka 'vector<T>'}`. So
   `vector<` stays in view there. With no aka, such a line isn't seen as a comparison.
-- **Should two types with different outer names be lined up inside?** Taken as no: they differ at
-  their names. So in javac's `HashMap<K, List<Set<Long>>>` against `Map<K, List<Set<Integer>>>`,
-  `Long` and `Integer` may be inside aliases, though they're the real mismatch.
 
 ## Rules that must always hold
 1. Two different types never shorten to the same text within one error.
@@ -49,6 +46,8 @@
 - If two compared arguments can't be lined up, as with `A<x>*` and `A<y>&`, the first place where
   they differ stays in view. So do later ones, as long as names in the same position have the same
   head. A piece that both have may still get an alias, and so may the inside of one with no partner.
+- Two types with different outer names and equally many arguments, such as `HashMap<K, V>` and
+  `Map<K, W>`, keep the differences in those arguments in view too, in the same way.
 - A `differs` line follows the comparison and its excerpt, with the sides in the message's order.
   Each difference is named once per error. Types with different outer names get no such line.
 - In a tuple, a function's type or a list of arguments, a `differs` line is only about two names in

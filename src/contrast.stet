@@ -59,6 +59,18 @@ fn Contrast.open_without_partners(
   // Names with different heads differ at the very start, but may still share their contents.
   (other_lefts, other_rights) = unpaired(lefts, rights, guesses)
   @open_unaligned(tree, other_lefts, other_rights)
+
+  // Java takes a HashMap for a Map, so the real mismatch may be in their arguments.
+  for (left, right) in nearest(other_lefts, other_rights) {
+    (a, b) = (tree.nodes[left].children, tree.nodes[right].children)
+    if a.size == b.size and not wraps(tree, left, right) and not wraps(tree, right, left) {
+      @open_later_mismatches(tree, a, b)
+    }
+  }
+}
+
+fn wraps(tree: Tree, outer: Id, inner: Id) -> Bool {
+  tree.nodes[outer].children.any(child => have_same_shape(tree, child, inner))
 }
 
 fn unpaired(lefts: [Id], rights: [Id], pairs: [(Id, Id)]) -> (List<Id>, List<Id>) {
@@ -66,18 +78,21 @@ fn unpaired(lefts: [Id], rights: [Id], pairs: [(Id, Id)]) -> (List<Id>, List<Id>
   (lefts.filter(id => not paired.has(id)), rights.filter(id => not paired.has(id)))
 }
 
-// Pairs the first `vector<` on the left with the first on the right, and so on.
 fn pairs_by_head(tree: Tree, lefts: [Id], rights: [Id]) -> List<(Id, Id)> {
-  var waiting = Map<List<u8>, List<Id>>(), pairs = List<(Id, Id)>()
-  for right in reverse rights { waiting.get_or_insert(tree.head_of(right), []).push(right) }
-
-  for left in lefts {
-    if edit waiting.get(tree.head_of(left)) is some(others) and others.pop() is some(right) {
-      pairs.push((left, right))
-    }
+  others = rights.group_by(id => copy tree.head_of(id))
+  var pairs = List<(Id, Id)>()
+  for head, names in lefts.group_by(id => copy tree.head_of(id)) {
+    if others.get(head) is some(namesakes) { pairs.append(nearest(names, namesakes)) }
   }
 
   pairs
+}
+
+// Pairs names in order. If one side has more, it leaves out those farthest from the other side,
+// since they may just be in an expression or a signature that the message quotes.
+fn nearest(lefts: [Id], rights: [Id]) -> List<(Id, Id)> {
+  count = min(lefts.size, rights.size)
+  List.filled_by(count, at => (lefts[lefts.size - count + at], rights[at]))
 }
 
 // Takes two names with the same head, keeps their differences in view, and returns them.

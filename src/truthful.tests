@@ -95,3 +95,29 @@ test "the names in one position are set against each other, and no others are" (
       == writer.matched.map(number => "1 of Box: l{number} vs r{number}")
   }
 }
+
+test "what the compiler left out, or doesn't know yet, isn't a difference" {
+  expect named_in(
+    "  | ^ expected `Triple<Vec<Option<...>>, ..., ...>`, found `Triple<u8, String, Vec<u8>>`\n"
+  ) == ["1 of Triple: Vec<Option<...>> vs u8"]
+  expect named_in("  | ^ expected `Pair<_, Option<u8>>`, found `Pair<u8, Vec<u8>>`\n")
+    == ["2 of Pair: Option<u8> vs Vec<u8>"]
+  expect named_in("  | ^ expected `Pair<u8, char>`, found `Pair<\{integer}, String>`\n")
+    == ["2 of Pair: char vs String"]
+}
+
+test "what only looks left out is still a difference" {
+  for (left, right) in [
+    ("String", "\{integer}"),
+    ("u8", "\{float}"),
+    ("&_", "u8"),
+    ("_Tp", "int"),
+    ("Item...", "Item[]"),
+    ("func(_ int)", "func(a string)"),
+  ] {
+    expect named_in("expected `Box<{left}>`, found `Box<{right}>`\n").size == 1
+  }
+
+  expect named_in("cannot convert 'F<void(int, ...)>' to 'F<void(int)>'\n")
+    == ["1 of F: ... vs (nothing)"]
+}

@@ -121,3 +121,36 @@ test "what only looks left out is still a difference" {
   expect named_in("cannot convert 'F<void(int, ...)>' to 'F<void(int)>'\n")
     == ["1 of F: ... vs (nothing)"]
 }
+
+// A Rust type, with the parts marked that one side's message doesn't spell out.
+type Vague =
+  | number(Side?)  // as `{integer}`
+  | float(Side?)
+  | hidden(Vague, Side, Placeholder)
+  | reference(Vague)
+  | pair(Vague, Vague)
+  | tuple(Vague, Vague)
+  | array(Vague)
+  | iterator(Vague)
+
+type Placeholder = dots | underscore
+
+fn Vague.on(self, side: Side) -> Text {
+  match self {
+    :number(vague_on) => if vague_on == side { "\{integer}" } else { "usize" }
+    :float(vague_on) => if vague_on == side { "\{float}" } else { "f32" }
+    :hidden(_, on, :dots) if on == side => "..."
+    :hidden(_, on, :underscore) if on == side => "_"
+    :hidden(inner, _, _) => inner.on(side)
+    :reference(to) => "&{to.on(side)}"
+    :pair(first, second) => "Pair<{first.on(side)}, {second.on(side)}>"
+    :tuple(first, second) => "({first.on(side)}, {second.on(side)})"
+    :array(item) => "[{item.on(side)}; 3]"
+    :iterator(item) => "impl Iterator<Item = {item.on(side)}>"
+  }
+}
+
+test "only the real difference is named, however much of the rest is left out" (same: Vague) {
+  text = "  | ^ expected `Both<{same.on(:left)}, ONE>`, found `Both<{same.on(:right)}, TWO>`\n"
+  expect named_in(text) == ["2 of Both: ONE vs TWO"]
+}

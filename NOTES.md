@@ -50,6 +50,8 @@
   `Map<K, W>`, keep the differences in those arguments in view too, in the same way.
 - A `differs` line follows the comparison and its excerpt, with the sides in the message's order.
   Each difference is named once per error. Types with different outer names get no such line.
+- No `differs` line is printed where two arguments part ways at a compiler's placeholder: `...`, `_`,
+  or an `{integer}` or a `{float}` that fits. C's `...` against another parameter gets none either.
 - In a tuple, a function's type or a list of arguments, a `differs` line is only about two names in
   the same position. If one side has more names with that head there, none of them gets a line.
 - Color codes pass through. A name with one inside isn't shortened, and its error keeps its defaults.

@@ -1,5 +1,6 @@
 // Lines up the two sides of each comparison, to find what they share and where they differ.
 import ./comparisons { Comparison }
+import ./placeholders
 import ./tokens
 import ./tree { Id, Tree }
 
@@ -120,6 +121,10 @@ fn Contrast.line_up(
 
 // A type can repeat a difference, and a note can repeat a comparison, but one account is enough.
 fn Contrast.report(edit self, tree: Tree, take difference: Difference) {
+  if placeholders.may_explain(text_of(tree, difference.left), text_of(tree, difference.right)) {
+    return
+  }
+
   summary = Summary {
     head: tree.head_of(difference.place.name),
     argument: difference.place.argument,
@@ -131,6 +136,10 @@ fn Contrast.report(edit self, tree: Tree, take difference: Difference) {
 
   @reported.add(summary)
   @differences.push(difference)
+}
+
+fn text_of(tree: Tree, side: [Id]) -> [u8] {
+  if side.is_empty() { [] } else { tree.slice(tree.span_of(side)) }
 }
 
 fn have_same_shape(tree: Tree, left: Id, right: Id) -> Bool {
@@ -246,8 +255,7 @@ fn Contrast.open_first_mismatch(edit self, tree: Tree, side: [Id], other: [Id]) 
   if side.is_empty() { return }
 
   span = tree.span_of(side)
-  other_text: [u8] = if other.is_empty() { [] } else { tree.slice(tree.span_of(other)) }
-  at = span.start + (tokens.first_mismatch(tree.slice(span), other_text) else return)
+  at = span.start + (tokens.first_mismatch(tree.slice(span), text_of(tree, other)) else return)
   others = outer_shapes(tree, other)
   tree.walk(side, id => {
     node = tree.nodes[id]

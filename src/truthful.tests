@@ -154,3 +154,12 @@ test "only the real difference is named, however much of the rest is left out" (
   text = "  | ^ expected `Both<{same.on(:left)}, ONE>`, found `Both<{same.on(:right)}, TWO>`\n"
   expect named_in(text) == ["2 of Both: ONE vs TWO"]
 }
+
+test "the arrow of a Go channel isn't a bracket" {
+  for channel in ["chan<- int", "<-chan int"] {
+    expect named_in(
+      "./h.go:4:77: cannot use a (variable of struct type Pair[{channel}, string]) as "
+        + "Pair[{channel}, bool] value in variable declaration\n"
+    ) == ["2 of Pair: string vs bool"]
+  }
+}

@@ -163,3 +163,39 @@ test "the arrow of a Go channel isn't a bracket" {
     ) == ["2 of Pair: string vs bool"]
   }
 }
+
+// Each of these is one argument, in which ITEM is another. None of its `<`, `>` or `,` counts.
+const go_forms: List<Text> = [
+  "chan<- ITEM",
+  "<-chan ITEM",
+  "chan (ITEM)",
+  "func(ITEM, int) (int, error)",
+  "map[string]ITEM",
+  "[]ITEM",
+  "Pair[ITEM, int]",
+  "struct\{a ITEM \"json:a,<b\"}",
+]
+
+const cpp_forms: List<Text> = [
+  "I<-1, ITEM>",
+  "I<(a < b), ITEM>",
+  "I<(a<b), (a>b), ITEM>",
+  "I<(1 << 2), '<', ',', ITEM>",
+  "I<&X::operator<, ITEM>",
+  "auto (*)(ITEM, int) -> int",
+]
+
+fn nested(forms: [Text], choices: [u8]) -> Text {
+  var text = "int"
+  for choice in choices { text = forms[Int(choice) % forms.size].replace("ITEM", text) }
+  text
+}
+
+test "an argument counts as one, whatever signs it has" (arguments: List<List<u8>>) {
+  for (forms, layout) in [(go_forms, "All[ITEMS]"), (cpp_forms, "All<ITEMS>")] {
+    before = arguments.map(choices => nested(forms, choices) + ", ").join("")
+    left = layout.replace("ITEMS", "{before}ONE")
+    expect named_in("expected {left}, found {left.replace("ONE", "TWO")}\n")
+      == ["{arguments.size + 1} of All: ONE vs TWO"]
+  }
+}

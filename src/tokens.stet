@@ -38,6 +38,8 @@ pub fn token_at(line: [u8], at: Size, in_type: Bool) -> Token {
     ['.', ..] => (:joiner, 1)
     [',', ..] => (:comma, 1)
     ['-' | '=', '>', ..] | ['<', '=', ..] | ['<', '<', ' ' | '=' | '0'..='9', ..] => (:other, 2)
+    // Go has `chan<- T` and `<-chan T`, while C++'s `A<-1>` does open a bracket.
+    ['<', '-', ' ', ..] | ['<', '-', 'c', 'h', 'a', 'n', ' ', ..] => (:other, 2)
     ['<', ' ', ..] if at == 0 or not is_word_byte(line[at - 1]) => (:other, 1)  // as in `a < b`
     ['<' | '[' | '(' | '{', ..] => (:opener, 1)
     ['>' | ']' | ')' | '}', ..] => (:closer, 1)

@@ -60,3 +60,41 @@ test "a hundred aliases read back, even where a name is followed by a digit" {
     expect output.count("let $") == names.size and read_back(output) == text + text
   }
 }
+
+fn expect_through_main(log: Str, expected: Str) {
+  scenarios.run(main.main, autostart: false, () => {
+    expect run_command("", input: log) == CommandResult { stdout: expected }
+  })
+}
+
+test "source code that reads like a headline stays in its error" with scenarios {
+  log = """
+    E.java:8: error: cannot find symbol
+       case ERROR: m.foo(m); break;
+                    ^
+      symbol:   method foo(Map<String,List<Set<Supplier>>>)
+      location: variable m of type Map<String,List<Set<Supplier>>>
+    """
+  name = "Map<String,List<Set<Supplier>>>"
+  expect_through_main(log, "let $1 = {name}\n" + log.replace(name, "$1"))
+}
+
+test "a differs line comes after the whole of rustc's location and excerpt" {
+  for log in [
+    """
+      note: expected `Vec<u8>`, found `Vec<u16>`
+        --> c.rs:11:73
+         |
+      11 | two(x,
+         |     ^
+      """,
+    """
+       9 | |   6 => y,
+         | |        ^ expected `Vec<u8>`, found `Vec<u16>`
+      ...  |
+      16 | | };
+      """,
+  ] {
+    expect shortened(log) == log + "\n  differs in argument 1 of Vec: u8 vs u16"
+  }
+}

@@ -98,3 +98,42 @@ test "a differs line comes after the whole of rustc's location and excerpt" {
     expect shortened(log) == log + "\n  differs in argument 1 of Vec: u8 vs u16"
   }
 }
+
+// Each is a comparison with its location and its CODE, and nothing may be added inside it.
+table Block   | layout: Str {
+  javac       | "A.java:1: error: incompatible types: ONE cannot be converted to TWO\nCODE\n  ^\n"
+  clang       | "a.cpp:1:2: error: no viable conversion from 'ONE' to 'TWO'\nCODE\n ~~^\n"
+  gcc         | "a.cpp:1:2: error: cannot convert ‘ONE’ to ‘TWO’\n    1 | CODE\n      |   ^\n......\n    9 | CODE\n"
+  rustc       | "error[E0271]: expected `ONE`, found `TWO`\n --> a.rs:1:2\n  |\n1 | CODE\n...\n  |\n ::: b.rs:3:4\n  |\n3 | CODE\n"
+  rustc_label | "error: mismatch\n --> a.rs:1:2\n1 | | CODE\n  | | ^ expected `ONE`, found `TWO`\n...  |\n9 | | CODE\n"
+}
+
+// Source code, which reads like each kind of line that a compiler or a build tool prints.
+table Code   | text: Str {
+  plain      | "  f(x);"
+  case_label | "   case ERROR: f(x);"
+  goto_label | "error: return -1;"
+  comment    | "\tf(); // a.cpp:1:2: error: no"
+  warning    | "f(); // warning: slow"
+  lead_in    | "In x = f();"
+  context    | "  f(); // see: In function g"
+  progress   | "make (x);"
+}
+
+type Blocks = List<(Block, Code)> where it.size <= 6
+
+test "lines are only added around a message and its excerpt" (blocks: Blocks) with scenarios {
+  var log = "", expected = ""
+  for index, (block, code) in blocks {
+    common = "a_rather_long_template<{index}>"
+    text = block.layout
+      .replace("ONE", "Pair<{common}, a>")
+      .replace("TWO", "Pair<{common}, b>")
+      .replace("CODE", code.text)
+    log += text
+    expected += "let $1 = {common}\n{text.replace(common, "$1")}"
+    expected += "  differs in argument 2 of Pair: a vs b\n"
+  }
+
+  expect_through_main(log, expected)
+}

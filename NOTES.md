@@ -58,6 +58,6 @@
 - A bracketed name that looks like part of a path, such as `gen/a<b>` or `a<b>.cpp`, is left alone,
   and so is a type that contains it. A file name with a space outside its brackets is only known at
   the start of a line, in front of a line number, and with no quotation mark in it.
-- Source code is known by its margin, or by a line of just `^` and `~` under it. With no margin, a
-  line of code that reads like a headline begins a new error, though it's still left untouched.
+- Source code is known by its margin, or by a line of just `^` and `~` under it. With no margin or
+  indentation, code that has something like `a.c:1: error:` ahead of any quote begins a new error.
 - Added lines end with CR LF if the error's first line does.

@@ -4,7 +4,7 @@ import ./tokens
 pub type Role =
   | headline  // begins an error or a warning
   | lead_in   // gives the context of the next headline or note, as "In function ‘f’:" does
-  | excerpt   // quotes source code, or underlines it
+  | excerpt   // quotes source code, underlines it, or only says where it is
   | label     // is drawn under an excerpt, in its margin, and may name types
   | progress  // comes from the build tool
   | detail    // anything else, such as a note
@@ -15,11 +15,13 @@ const position_bytes = ascii_set("0123456789:")
 const msvc_position_bytes = ascii_set("0123456789,")
 const counter_bytes = ascii_set("0123456789 %/")
 const underline_bytes = ascii_set("^~ \t")
+const skipped_lines_bytes = ascii_set(". |")
 
 pub fn role_of(raw_line: [u8]) -> Role {
   plain = tokens.without_colors(raw_line)
   line = plain.trim_end()
-  if has_line_number_margin(line) or is_underline(line) { return :excerpt }
+  if has_line_number_margin(line) or is_underline(line) or frames_excerpt(line) { return :excerpt }
+
   if line.trim_start().starts_with("|") { return :label }
 
   location_end = location_size(line)
@@ -43,6 +45,15 @@ fn has_line_number_margin(line: [u8]) -> Bool {
 
 fn is_underline(line: [u8]) -> Bool {
   not line.is_empty() and line.skip(0, underline_bytes) == line.size
+}
+
+// Matches rustc's ` --> a.rs:3:5` and ` ::: b.rs:1:2`, and the dots that stand for skipped lines.
+fn frames_excerpt(line: [u8]) -> Bool {
+  if line.starts_with("...") { return line.skip(0, skipped_lines_bytes) == line.size }
+
+  text = line.trim_start()
+  location = text.strip_prefix("--> ") else text.strip_prefix("::: ") else return false
+  location_size(location) == location.size
 }
 
 // Looks for a field such as `fatal error:`, `error[E0308]:` or `note:` ahead of the first quote.
@@ -137,6 +148,12 @@ pub fn message_start(line: [u8], role: Role) -> Size? {
 // Some compilers print source code with no margin, so that only the next line gives it away.
 pub fn role_before(line: [u8], next_line: [u8]) -> Role {
   if is_underlined_by(next_line) { :excerpt } else { role_of(line) }
+}
+
+// Says whether a line starts with its location, with no indentation. Source code hardly ever does.
+pub fn starts_with_location(raw_line: [u8]) -> Bool {
+  line = tokens.without_colors(raw_line)
+  location_size(line) > 0 and not blanks.has(line[0])
 }
 
 fn is_underlined_by(next_line: [u8]) -> Bool {

@@ -31,7 +31,8 @@ test "details" {
     "a.cpp:9:11: note: error: is quoted here",
     "error.h:9:11: note:   candidate",
     "  = note: expected struct `A<B>`",
-    " --> c.rs:3:116",
+    " --> see A<B>",
+    "... and A<B>",
     "found: std::error::Error",
     "",
   ])
@@ -43,6 +44,8 @@ test "excerpts, labels and progress" {
     "3 + let x;",
     "  +++ |+#include <x>",
     " ^~~\r\n",
+    " --> c.rs:3:116",
+    "...  |",
   ])
   all_are(:label, ["      |    ^~~", "  |   ^ expected `A`"])
   all_are(:progress, ["[ 50%] Building", "[3/10] c++", "make[1]: Leaving", "g++ -c a.cpp -o a.o"])

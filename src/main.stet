@@ -32,14 +32,15 @@ fn each_whole_line(edit input: io.Reader, handle: fn([u8]) fails io.Error) {
 }
 
 fn filter(take input: io.Reader, known: Table) {
-  var errors = Splitter.new()
   io.with_stdout(print => {
+    var errors = Splitter.new()
     each_whole_line(edit input, line => {
-      finished = errors.push(line)
-      if not finished.is_empty() { print(shorten.error(finished, known)) }
+      for finished in errors.push(line) {
+        if not finished.is_empty() { print(shorten.error(finished, known)) }
+      }
     })
 
-    print(shorten.error(errors.held, known))
+    for finished in errors.finish() { print(shorten.error(finished, known)) }
   })
 }
 

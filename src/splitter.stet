@@ -1,21 +1,50 @@
 // Divides a log into errors as its lines arrive. An error runs from its lead-in or headline to the
 // start of the next one, or until the build has plainly moved on.
-import ./lines
+import ./lines { Role }
 
 pub type Splitter {
-  pub readonly held: List<u8> = [],
-  lead_in: Size? = none,  // where the lines begin that may turn out to belong to the next error
+  held: List<u8> = [],
+  undecided: List<u8> = [],  // the last line, if only the next can show whether it's source code
+  lead_in: Size? = none,     // where the lines begin that may turn out to belong to the next error
   last_was_progress: Bool = false,
 }
 
 pub fn Splitter.new() -> Splitter { Splitter {} }
 
-// Takes a line with its line break, and returns the text that it completes, which may be empty.
-pub fn Splitter.push(edit self, line: [u8]) -> List<u8> {
+// Takes a line with its line break, and returns the errors that it completes. Either may be empty.
+pub fn Splitter.push(edit self, line: [u8]) -> [List<u8>; 2] {
   // No byte is lost, repeated or moved.
+  claim result[0] + result[1] + @held + @undecided == old @held + old @undecided + line
+
+  first = @decide(next_line: line)
+  role = lines.role_of(line)
+  if role is :lead_in or (role is :headline and not lines.starts_with_location(line)) {
+    @undecided.extend(line)
+    return [first, []]
+  }
+
+  [first, @add(line, role)]
+}
+
+// Returns the errors that are left at the end of the log.
+pub fn Splitter.finish(take self) -> [List<u8>; 2] {
+  claim result[0] + result[1] == old @held + old @undecided
+
+  first = @decide(next_line: [])
+  [first, @held]
+}
+
+fn Splitter.decide(edit self, next_line: [u8]) -> List<u8> {
+  claim result + @held == old @held + old @undecided and @undecided.is_empty()
+
+  if @undecided.is_empty() { return [] }
+  line = replace(edit @undecided, [])
+  @add(line, lines.role_before(line, next_line))
+}
+
+fn Splitter.add(edit self, line: [u8], role: Role) -> List<u8> {
   claim result + @held == old @held + line
 
-  role = lines.role_of(line)
   start = @held.size
   @held.extend(line)
   finished_size = match role {

@@ -1,8 +1,8 @@
 fn split(log: Str) -> List<Text> {
-  var splitter = Splitter.new()
-  var errors = log.bytes.split_inclusive('\n').map(line => splitter.push(line).utf8_lossy())
-  errors.push(splitter.held.utf8_lossy())
-  errors.filter(error => not error.is_empty())
+  var splitter = Splitter.new(), errors = List<List<u8>>()
+  for line in log.bytes.split_inclusive('\n') { errors.extend(splitter.push(line)) }
+  errors.extend(splitter.finish())
+  errors.filter(error => not error.is_empty()).map(error => error.utf8_lossy())
 }
 
 fn splits_into(errors: [Str]) {
@@ -28,4 +28,8 @@ test "text outside an error isn't held back" {
 
 test "one line of progress doesn't part an error from its note" {
   splits_into(["a.c:1: error: x\n[2/3] b\na.c:2: note: y\n[3/3] c\n", "b.c:1: error: z\n"])
+}
+
+test "a headline with no location begins an error, whatever follows it" {
+  splits_into(["a.c:1: error: x\n", "error: y\n", "b.c:2: error: z\n", "error: w\n", "error: v"])
 }

@@ -1,6 +1,19 @@
 # Notes
 
 ## Open questions
+- **Should a prefix on every line, such as a CI timestamp, be skipped? If so, which ones?** Taken as
+  no. On such a log, types in source excerpts are shortened, and each "In file included from" can
+  begin a new error, so rules 1, 2 and 4 only hold for each part. README.md says to cut it off first.
+- **Should more wordings be known?** Taken as no, since unknown ones may be missed or paired wrongly.
+  rustc's ``can't compare `A` with `B` `` can come out as ``can't compare `$1` with `$2` ``. GCC's
+  `invalid ‘static_cast’` and "distinct pointer types" and javac's "incomparable types" are missed
+  too. TypeScript's `{ from: A<x>; to: A<y>; }` is split at its fields, and gets false `differs` lines.
+- **Should a name with color codes inside be read?** Taken as no. But GCC and rustc color just the
+  mismatch, so with colors forced on, many comparisons get no `differs` line and keep their defaults.
+- **Should an error end after some amount of other text?** Taken as no. Test output after a build's
+  last warning isn't printed until the log ends, and 37 MB of it with brackets took 1 GB of memory.
+- **May a file name inside a type move into an alias?** Taken as yes, though SPEC.md says that file
+  names pass through untouched. `(lambda at a.cpp:3:5)` keeps its spelling, in the `let` line.
 - **Is an aka compared with a type that has no brackets, in a wording that README.md doesn't list?**
   Taken as yes, if both are quoted on one line, as in `from 'int' to 'Row' {aka 'vector<T>'}`. So
   `vector<` stays in view there. With no aka, such a line isn't seen as a comparison.
@@ -23,14 +36,12 @@
 - Defaults are removed first. An alias expands, byte for byte, to the text that was left. With no
   table, that's the compiler's own text.
 - There's no built-in table. Nothing is removed without `--defaults`.
-- A file name inside a type, as in `(lambda at a.cpp:3:5)`, is part of the type. It moves into an
-  alias's definition with the rest, spelled as it was.
 - An error or a warning runs from its context lines ("In function…") or its headline to the start of
   the next one, and includes its notes. Aliases are numbered from 1 in each.
 - Two progress lines in a row, such as `[ 50%] …` or `make: …`, also end an error. Until an error
   ends, it's held in memory and isn't printed. Progress lines are never shortened.
-- Errors that a parallel build has mixed together aren't sorted out, and a timestamp at the start of
-  each line hides source excerpts, so that types in them may be shortened.
+- Errors that a parallel build has mixed together aren't sorted out.
+- typetrim doesn't know its own output. A second pass repeats the `differs` lines.
 - A piece gets an alias if it appears twice and would be 20 bytes or more as shown, or 10 if both
   sides of a comparison have it. Pieces that are spaced differently don't share an alias.
 - Four or more arguments in a row that both sides of a comparison have become one alias.
@@ -48,8 +59,9 @@
   head. A piece that both have may still get an alias, and so may the inside of one with no partner.
 - Two types with different outer names and equally many arguments, such as `HashMap<K, V>` and
   `Map<K, W>`, keep the differences in those arguments in view too, in the same way.
-- A `differs` line follows the comparison and its excerpt, with the sides in the message's order.
-  Each difference is named once per error. Types with different outer names get no such line.
+- A `differs` line follows the comparison, its location and its excerpt, with the sides in the
+  message's order. Each difference is named once per error, in each order that it's given. Types
+  with different outer names get no such line.
 - No `differs` line is printed where two arguments part ways at a compiler's placeholder: `...`, `_`,
   or an `{integer}` or a `{float}` that fits. C's `...` against another parameter gets none either.
 - In a tuple, a function's type or a list of arguments, a `differs` line is only about two names in

@@ -23,8 +23,13 @@ into this:
           |        ^~~~~
       differs in argument 1 of std::vector: long int vs int
 
-It exits with 0 whatever the log says, and with 2 for a wrong option, a bad table or a file that it
-can't read. To keep a build's own exit code, use your shell's `set -o pipefail`.
+It exits with 0 whatever the log says, and with 2 for a wrong option, a bad table, a file that it
+can't read or output that it can't write. To keep a build's own exit code, use your shell's
+`set -o pipefail`.
+
+Give it the lines as the compiler wrote them. If each starts with a timestamp, it can't tell source
+code from messages, or where an error ends, so remove that first, as with `cut -d' ' -f2-`. It also
+does more with the compiler's colors off.
 
 ## Which types are compared
 Comparisons are found by their wording. One that typetrim doesn't know may be missed, or paired
@@ -60,28 +65,30 @@ Proved:
   the pieces, and that each fits on one line, are only tested.
 - With its aliases expanded, the output has all of the error in order, apart from removed arguments.
   With no table, none are removed. What's added, and that it goes between lines, are only tested.
-- All that's cut from an error is the last arguments of some names, and one line of the table gives
-  each name's as its defaults, token for token, apart from spacing, `class` and `struct`. Reading
-  the table, and finding the names, arguments and tokens, are only tested. So are the exceptions for
-  `const K` and for members, and that every default which can go does.
-- Of the names in an error that ask to lose their defaults, or have none, two with different heads
-  or lists of arguments are never granted the same ones. A name is only refused if a different one
-  has or wants its short form.
+- Only a name's last arguments are ever cut, and only if one line of the table gives them all as its
+  defaults, apart from spacing, `class` and `struct`. Reading the table, and finding the names,
+  arguments and tokens, are only tested. So are the exceptions for `const K` and for members, and
+  that every default which can go does.
+- The step that picks which names may lose their defaults never lets two different ones end up with
+  the same name and arguments, and only refuses one to avoid that. The check below covers the text
+  that's then cut.
 - Dividing the log into errors loses, repeats and moves no byte. Where it divides, and reading and
   writing the log, are only tested.
 
 Checked on every error that loses an argument:
 - Different types never shorten to the same text. The cut text is parsed again, and unless names
   that differed still do, at any depth, the error keeps its defaults. It's proved that this check
-  is never skipped, and that it compares every pair that it's given. That the parser finds the
-  names, and tells which are alike, is only tested.
+  is never skipped, and that it compares every pair that it's given. That it's given all the names,
+  and told rightly which are alike, is only tested.
 
 Only tested, with examples, generated types and jumbled text:
 - File names, line numbers, source excerpts, progress lines and broken names are printed as they
   came, even where the same text is shortened elsewhere in the error.
-- Each error in a log of several defines its own aliases.
+- Each error in a log of several defines its own aliases, and no line is added inside an excerpt.
 - Every difference between compared types stays in view, at any depth and with or without a table,
   and is named if the types line up. NOTES.md says what may shrink if they don't.
+- A `differs` line is about the same position on both sides, even in a tuple or a function's type,
+  and never about a part that the compiler left out.
 - In the wordings listed above, and with an aka, nothing but the two types is compared.
 - The built program handles names 100,000 levels deep, and a log of 200,000 errors.
 

@@ -8,15 +8,8 @@
   rustc's ``can't compare `A` with `B` `` can come out as ``can't compare `$1` with `$2` ``. GCC's
   `invalid ‘static_cast’` and "distinct pointer types" and javac's "incomparable types" are missed
   too. TypeScript's `{ from: A<x>; to: A<y>; }` is split at its fields, and gets false `differs` lines.
-- **Should a name with color codes inside be read?** Taken as no. But GCC and rustc color just the
-  mismatch, so with colors forced on, many comparisons get no `differs` line and keep their defaults.
 - **Should an error end after some amount of other text?** Taken as no. Test output after a build's
   last warning isn't printed until the log ends, and 37 MB of it with brackets took 1 GB of memory.
-- **May a file name inside a type move into an alias?** Taken as yes, though SPEC.md says that file
-  names pass through untouched. `(lambda at a.cpp:3:5)` keeps its spelling, in the `let` line.
-- **Is an aka compared with a type that has no brackets, in a wording that README.md doesn't list?**
-  Taken as yes, if both are quoted on one line, as in `from 'int' to 'Row' {aka 'vector<T>'}`. So
-  `vector<` stays in view there. With no aka, such a line isn't seen as a comparison.
 
 ## Rules that must always hold
 1. Two different types never shorten to the same text within one error.
@@ -53,6 +46,9 @@
   or a progress line. An error keeps all its defaults if cutting them would change how it parses.
 - A comparison is recognized by English words, such as "expected … found" or "convert … to".
 - An aka counts inside the quotes too, as an old GCC writes it: `‘Row {aka vector<T>}’`.
+- In a wording that README.md doesn't list, an aka is compared with a type that has no brackets, if
+  both are quoted on one line, as in `from 'int' to 'Row' {aka 'vector<T>'}`. So `vector<` stays in
+  view there. With no aka, such a line isn't seen as a comparison.
 - `from type A to type B` counts as `from A to B`. In Go's `type T constrained by C`, A is just T.
 - If two compared arguments can't be lined up, as with `A<x>*` and `A<y>&`, the first place where
   they differ stays in view. So do later ones, as long as names in the same position have the same
@@ -66,7 +62,10 @@
   or an `{integer}` or a `{float}` that fits. C's `...` against another parameter gets none either.
 - In a tuple, a function's type or a list of arguments, a `differs` line is only about two names in
   the same position. If one side has more names with that head there, none of them gets a line.
-- Color codes pass through. A name with one inside isn't shortened, and its error keeps its defaults.
+- Color codes pass through. A name with one inside isn't read or shortened, and its error keeps its
+  defaults. GCC and rustc color just the mismatch, so many comparisons then get no `differs` line.
+- A file name inside a type may move into an alias. `(lambda at a.cpp:3:5)` keeps its spelling, in
+  the `let` line.
 - A bracketed name that looks like part of a path, such as `gen/a<b>` or `a<b>.cpp`, is left alone,
   and so is a type that contains it. A file name with a space outside its brackets is only known at
   the start of a line, in front of a line number, and with no quotation mark in it.

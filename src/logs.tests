@@ -1,6 +1,6 @@
 // Runs the real main on generated logs of several errors, which have types in common.
-import server/scenarios { CommandResult, run_command }
-import ./main
+import server/scenarios
+import ./command { filtered }
 import ./reader { read_back, shortened }
 import ./samples { Type, spelled, standardized, vector_table }
 
@@ -47,9 +47,7 @@ test "each error in a log defines its own aliases" (faults: Faults, common: Type
     expected += output
   }
 
-  scenarios.run(main.main, autostart: false, files: [("table", vector_table)], () => {
-    expect run_command("-d table", input: log) == CommandResult { stdout: expected }
-  })
+  expect filtered(log, vector_table) == expected
 }
 
 test "a hundred aliases read back, even where a name is followed by a digit" {
@@ -61,12 +59,6 @@ test "a hundred aliases read back, even where a name is followed by a digit" {
   }
 }
 
-fn expect_through_main(log: Str, expected: Str) {
-  scenarios.run(main.main, autostart: false, () => {
-    expect run_command("", input: log) == CommandResult { stdout: expected }
-  })
-}
-
 test "source code that reads like a headline stays in its error" with scenarios {
   log = """
     E.java:8: error: cannot find symbol
@@ -76,7 +68,7 @@ test "source code that reads like a headline stays in its error" with scenarios 
       location: variable m of type Map<String,List<Set<Supplier>>>
     """
   name = "Map<String,List<Set<Supplier>>>"
-  expect_through_main(log, "let $1 = {name}\n" + log.replace(name, "$1"))
+  expect filtered(log) == "let $1 = {name}\n" + log.replace(name, "$1")
 }
 
 test "a differs line comes after the whole of rustc's location and excerpt" {
@@ -135,5 +127,5 @@ test "lines are only added around a message and its excerpt" (blocks: Blocks) wi
     expected += "  differs in argument 2 of Pair: a vs b\n"
   }
 
-  expect_through_main(log, expected)
+  expect filtered(log) == expected
 }

@@ -1,6 +1,7 @@
 // A build farm puts the time in front of each line, and that mustn't change how a log is read.
 import server/scenarios
 import ./command { filtered }
+import ./samples { vector_table }
 
 test "a GCC error with a build farm's stamps stays whole, and so does its source code"
     with scenarios {
@@ -84,4 +85,95 @@ test "rustc's errors are told apart behind Docker's stamps" with scenarios {
       differs in argument 1 of Pair: i8 vs u8
 
     """
+}
+
+table Stamp       | text: Str {
+  seconds         | "[   12s]"
+  many_seconds    | "[123456s]"
+  step            | "#8 12.34"
+  date            | "2027-01-07T18:49:04Z"
+  fraction        | "2027-01-07T18:49:04.1234567Z"
+  framed_date     | "[2027-01-07T18:49:04Z]"
+  framed_fraction | "[2027-01-07T18:49:04.123Z]"
+}
+
+// Each kind of line, and lines whose very first bytes matter. ONE and TWO are types.
+const layouts: List<Text> = [
+  "a.cpp:1:2: error: cannot convert ‘ONE’ to ‘TWO’",
+  "error[E0308]: expected `ONE`, found `TWO`",
+  "./a.go:1:2: cannot use x (value of type ONE) as TWO value",
+  "In file included from a.h:1,",
+  "                 from a.cpp:2:",
+  "a.cpp: In function ‘f(ONE)’:",
+  "ONE x.h:3:4: note: see ‘TWO’",
+  "  = note: expected `ONE`",
+  "found TWO",
+  " --> ONE.rs:1:2",
+  "    1 | ONE x;",
+  "      |   ONE    TWO",
+  "...",
+  "ONE x;",
+  "  case ERROR: ONE x;",
+  "  ^~~",
+  "[ 50%] Building ONE",
+  "make: ONE",
+  "g++ -DROW=ONE -o a.o",
+  "ok",
+  "",
+  "\"(\" ONE) expected, found (TWO)",
+  "\u{1b}[1m[ 3s] 1 | ONE\u{1b}[m",
+  "\u{1b}[1ma.cpp:1:2:\u{1b}[m note: ONE",
+]
+
+type Line { layout: u8, stamp: Stamp?, has_space: Bool, is_crlf: Bool }
+
+fn Line.text(self) -> Text {
+  layouts[Int(@layout) % layouts.size]
+    .replace("ONE", "Pair<vector<company::Widget, Global>, long>")
+    .replace("TWO", "Pair<vector<company::Widget, Global>, int>")
+}
+
+fn Line.prefix(self) -> Text {
+  stamp = @stamp else return ""
+  if @has_space or @text() != "" { "{stamp.text} " } else { stamp.text }
+}
+
+// Puts a prefix on each of the log's own lines, and on none that typetrim added.
+fn with_prefixes(text: Str, lines: [Line]) -> Text {
+  var stamped = "", count = 0
+  for line in text.split_inclusive('\n') {
+    if not line.starts_with("let $") and not line.starts_with("  differs in ") {
+      stamped += lines[count].prefix()
+      count += 1
+    }
+
+    stamped += line
+  }
+
+  expect count == lines.size
+  stamped
+}
+
+fn expect_only_stamps_to_change(lines: [Line]) {
+  log = lines.map(line => line.text() + if line.is_crlf { "\r\n" } else { "\n" }).join("")
+  expect filtered(with_prefixes(log, lines), vector_table)
+    == with_prefixes(filtered(log, vector_table), lines)
+}
+
+test "stamps change nothing else in the output" (lines: List<Line>) with scenarios {
+  expect_only_stamps_to_change(lines)
+}
+
+test "stamps change nothing for any two kinds of line in a row" with scenarios {
+  stamp = each(Stamp.all)
+  var lines = List<Line>()
+  for first in 0..layouts.size {
+    for second in 0..layouts.size {
+      for layout in [0, first, second] {
+        lines.push(Line { layout: u8(layout), stamp, has_space: false, is_crlf: false })
+      }
+    }
+  }
+
+  expect_only_stamps_to_change(lines)
 }

@@ -1,9 +1,8 @@
 # Notes
 
 ## Open questions
-- **Should a prefix on every line, such as a CI timestamp, be skipped? If so, which ones?** Taken as
-  no. On such a log, types in source excerpts are shortened, and each "In file included from" can
-  begin a new error, so rules 1, 2 and 4 only hold for each part. README.md says to cut it off first.
+- **Is `[1 2s]` or `[s]` a stamp?** Taken as no. "Any number of spaces, digits and `s`" is read as
+  three parts in that order, with at least one digit and just one `s`.
 - **Should more wordings be known?** Taken as no, since unknown ones may be missed or paired wrongly.
   rustc's ``can't compare `A` with `B` `` can come out as ``can't compare `$1` with `$2` ``. GCC's
   `invalid ‘static_cast’` and "distinct pointer types" and javac's "incomparable types" are missed
@@ -22,6 +21,8 @@
    whatever else the error mentions.
 7. In the wordings that README.md lists, a `differs` line is only ever about the two types that the
    compiler is comparing. An aka stands in for the type in front of it.
+8. Putting stamps on a log's lines changes nothing in the output, except that each of those lines
+   has its stamp.
 
 ## Other rules
 - Names that differ in more than spacing are different types, even `vector<int>` and

@@ -27,9 +27,20 @@ It exits with 0 whatever the log says, and with 2 for a wrong option, a bad tabl
 can't read or output that it can't write. To keep a build's own exit code, use your shell's
 `set -o pipefail`.
 
-Give it the lines as the compiler wrote them. If each starts with a timestamp, it can't tell source
-code from messages, or where an error ends, so remove that first, as with `cut -d' ' -f2-`. It also
-does more with the compiler's colors off.
+It does more with the compiler's colors off.
+
+## Stamped logs
+A line may have one of these stamps at its very start, followed by one space or the line's end:
+
+- `[   12s]`, with any number of spaces
+- `#8 12.34`
+- `2027-01-07T18:49:04Z`, with or without a fraction of a second, and with or without `[…]` around it
+
+Each line is judged alone. It's read as if the stamp and that space weren't there, and printed with
+both. The lines that typetrim adds have no stamp.
+
+No other prefix is skipped, and nor is a second stamp. Behind one, typetrim can't tell source code
+from messages, or where an error ends, so remove it first, as with `cut -d' ' -f2-`.
 
 ## Which types are compared
 Comparisons are found by their wording. One that typetrim doesn't know may be missed, or paired
@@ -84,6 +95,7 @@ Checked on every error that loses an argument:
 Only tested, with examples, generated types and jumbled text:
 - File names, line numbers, source excerpts, progress lines and broken names are printed as they
   came, even where the same text is shortened elsewhere in the error.
+- Stamps change nothing else in the output.
 - Each error in a log of several defines its own aliases, and no line is added inside an excerpt.
 - Every difference between compared types stays in view, at any depth and with or without a table,
   and is named if the types line up. NOTES.md says what may shrink if they don't.

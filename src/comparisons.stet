@@ -147,7 +147,7 @@ fn compares_an_aka(said: Sentence) -> Bool {
 type Words = List<List<u8>>
 
 fn words_between_names(tree: Tree, line: Line) -> List<Words> {
-  tree.gaps(line.span, line.names).map(gap => {
+  tree.gaps(line.body, line.names).map(gap => {
     tokens.without_colors(tree.slice(gap)).words().map(word => word.lower_ascii())
   })
 }

@@ -1,4 +1,5 @@
-// Recognizes the kinds of line that compilers and build tools print.
+// Recognizes the kinds of line that compilers and build tools print. A line comes here without its
+// stamp.
 import ./tokens
 
 pub type Role =

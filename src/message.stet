@@ -1,11 +1,13 @@
 // One error, with its lines and the type names in them.
 import ./lines { Role }
 import ./parse
+import ./stamps
 import ./tokens { Span }
 import ./tree { Id, Tree }
 
 pub data Line {
   span: Span,  // includes the line break
+  body: Span,  // what follows the stamp, and all that's read
   role: Role,
   names: List<Id>,  // the outermost ones
 }
@@ -21,20 +23,23 @@ pub spec fn covers(found: [Line], size: Int) -> Bool {
   }
 }
 
-pub fn read(text: [u8]) -> Message {
+pub fn read(text: [u8], has_stamps: Bool = true) -> Message {
   claim result.tree.text == text and covers(result.lines, text.size)
 
   var tree = Tree.new(text), found = List<Line>(), start = 0
   while start < text.size {
     line = first_line(text[start..])
     span = Span { start, end: start + line.size }
-    role = lines.role_before(line, next_line: first_line(text[span.end..]))
-    names = match lines.message_start(line, role) {
-      some(offset) => names_from(edit tree, span, offset)
+    next_line = first_line(text[span.end..])
+    bare = if has_stamps { stamps.strip(line) } else { line }
+    body = Span { start: span.end - bare.size, end: span.end }
+    role = lines.role_before(bare, if has_stamps { stamps.strip(next_line) } else { next_line })
+    names = match lines.message_start(bare, role) {
+      some(offset) => names_from(edit tree, body, offset)
       none => []
     }
 
-    found.push(Line { span, role, names })
+    found.push(Line { span, body, role, names })
     start = span.end
   }
 

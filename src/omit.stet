@@ -170,10 +170,11 @@ fn cut_out(text: [u8], spans: [Span]) -> List<u8> {
 
 // A name with a color code inside isn't parsed, so another could be shortened to look just like it.
 fn has_colored_name(parsed: Message) -> Bool {
-  plain_text = tokens.without_colors(parsed.tree.text)
-  if plain_text.size == parsed.tree.text.size { return false }
+  if tokens.without_colors(parsed.tree.text).size == parsed.tree.text.size { return false }
 
-  plain = message.read(plain_text)
+  // What looks like a stamp behind a color code isn't one, even once that code is gone.
+  plain_text = parsed.lines.flat_map(line => tokens.without_colors(parsed.tree.slice(line.body)))
+  plain = message.read(plain_text, has_stamps: false)
   plain.names().map(id => plain.tree.text_of(id))
     != parsed.names().map(id => parsed.tree.text_of(id))
 }

@@ -34,10 +34,11 @@ type Step = outermost(item: Size) | inside(outer: Position, opening: Opening, it
 type Positions { numbers: Map<Step, Position> = Map() }
 
 fn Positions.group(edit self, tree: Tree, side: Side) -> Map<(List<u8>, Position), List<Id>> {
+  start = side.line.body.start
   var scan = Scan {}, spots = List<Spot>()
   for index, gap in tree.gaps(surroundings(tree, side), side.names) {
     if index > 0 { spots.push(scan.spot()) }
-    scan.read(tree.text[..gap.end], gap.start)
+    scan.read(tree.text[start..gap.end], gap.start - start)
   }
 
   var outers = List<Position>()
@@ -73,8 +74,8 @@ fn surroundings(tree: Tree, side: Side) -> Span {
   before = names.get(names.partition_point(id => tree.nodes[id].span.start < start) - 1)
   after = names.get(names.partition_point(id => tree.nodes[id].span.start < end))
   Span {
-    start: before.map(id => tree.nodes[id].span.end) else side.line.span.start,
-    end: after.map(id => tree.nodes[id].span.start) else side.line.span.end,
+    start: before.map(id => tree.nodes[id].span.end) else side.line.body.start,
+    end: after.map(id => tree.nodes[id].span.start) else side.line.body.end,
   }
 }
 

@@ -14,7 +14,7 @@ pub type Sentence {
 
 pub fn of(tree: Tree, line: Line) -> Sentence {
   var text = List<u8>(), positions = List<Size>()
-  for index, gap in tree.gaps(line.span, line.names) {
+  for index, gap in tree.gaps(line.body, line.names) {
     if index > 0 {
       positions.push(text.size)
       text.push(blank)

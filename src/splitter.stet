@@ -1,6 +1,7 @@
 // Divides a log into errors as its lines arrive. An error runs from its lead-in or headline to the
 // start of the next one, or until the build has plainly moved on.
 import ./lines { Role }
+import ./stamps
 
 pub type Splitter {
   held: List<u8> = [],
@@ -16,9 +17,10 @@ pub fn Splitter.push(edit self, line: [u8]) -> [List<u8>; 2] {
   // No byte is lost, repeated or moved.
   claim result[0] + result[1] + @held + @undecided == old @held + old @undecided + line
 
-  first = @decide(next_line: line)
-  role = lines.role_of(line)
-  if role is :lead_in or (role is :headline and not lines.starts_with_location(line)) {
+  body = stamps.strip(line)
+  first = @decide(next_body: body)
+  role = lines.role_of(body)
+  if role is :lead_in or (role is :headline and not lines.starts_with_location(body)) {
     @undecided.extend(line)
     return [first, []]
   }
@@ -30,16 +32,16 @@ pub fn Splitter.push(edit self, line: [u8]) -> [List<u8>; 2] {
 pub fn Splitter.finish(take self) -> [List<u8>; 2] {
   claim result[0] + result[1] == old @held + old @undecided
 
-  first = @decide(next_line: [])
+  first = @decide(next_body: [])
   [first, @held]
 }
 
-fn Splitter.decide(edit self, next_line: [u8]) -> List<u8> {
+fn Splitter.decide(edit self, next_body: [u8]) -> List<u8> {
   claim result + @held == old @held + old @undecided and @undecided.is_empty()
 
   if @undecided.is_empty() { return [] }
   line = replace(edit @undecided, [])
-  @add(line, lines.role_before(line, next_line))
+  @add(line, lines.role_before(stamps.strip(line), next_body))
 }
 
 fn Splitter.add(edit self, line: [u8], role: Role) -> List<u8> {
@@ -51,7 +53,7 @@ fn Splitter.add(edit self, line: [u8], role: Role) -> List<u8> {
     :headline => @lead_in else start
     // One such line may just have landed in the middle of an error, in a parallel build.
     :progress if start == 0 or @last_was_progress => @held.size
-    :detail if start == 0 and not line.any(byte => byte is '<' | '[') => @held.size
+    :detail if start == 0 and not stamps.strip(line).any(byte => byte is '<' | '[') => @held.size
     :lead_in | :excerpt | :label | :progress | :detail => 0
   }
 

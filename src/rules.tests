@@ -269,3 +269,49 @@ test "Go's \"cannot use\" compares its two types, whatever else it quotes" (
     mismatch.expect_found_in("./g.go:7:22: cannot use {wording}")
   }
 }
+
+test "GCC's casts and pointer comparisons compare their two types, and nothing beside them" (
+  mismatch: Mismatch,
+  typedef: (Typedef, Aka)?,
+  quotes: Quotes,
+) {
+  [a, b] = [mismatch.left(), mismatch.right()].map(meaning => match typedef {
+    some((front, aka)) => mismatch.explained("{meaning}*", front, aka, quotes)
+    none => quotes.around("{meaning}*")
+  }) else panic("there are two")
+
+  casts: List<Text> = ["cast"]
+    + ["static", "const", "reinterpret", "dynamic"].map(kind => quotes.around("{kind}_cast"))
+  wordings = casts.map(cast => "invalid {cast} from type {a} to type {b}")
+    + ["comparison between distinct pointer types {a} and {b} lacks a cast"]
+  decoy = quotes.around(mismatch.decoy())
+  for wording in wordings {
+    mismatch.expect_found_in("a.cpp:1:2: error: {wording}")
+    mismatch.expect_found_in("a.cpp:1:2: error: in {decoy}: {wording} with {decoy}")
+  }
+}
+
+// Each is a Rust type around ITEM, with words or quotation marks of its own.
+const rust_forms: List<Text> = [
+  "ITEM",
+  "&'a mut ITEM",
+  "&'_ ITEM",
+  "&[ITEM; 3]",
+  "(with, ITEM)",
+  "extern \"C\" fn(with) -> ITEM",
+  "for<'a> fn(&'a u8) -> ITEM \{with}",
+]
+
+test "rustc's and javac's comparisons of values compare their two types, and nothing beside them" (
+  mismatch: Mismatch,
+) {
+  (left, right, decoy) = (mismatch.left(), mismatch.right(), mismatch.decoy())
+  for form in rust_forms {
+    (a, b) = (form.replace("ITEM", left), form.replace("ITEM", right))
+    mismatch.expect_found_in("error[E0277]: can't compare `{a}` with `{b}`")
+    mismatch.expect_found_in("error: `{decoy}`: can't compare `{a}` with `{b}` as `{decoy}`")
+  }
+
+  mismatch.expect_found_in("I.java:3: error: incomparable types: {left} and {right}")
+  mismatch.expect_found_in("error: {decoy}: incomparable types: {left}[] and {right}[] in {decoy}")
+}

@@ -3,10 +3,6 @@
 ## Open questions
 - **Is `[1 2s]` or `[s]` a stamp?** Taken as no. "Any number of spaces, digits and `s`" is read as
   three parts in that order, with at least one digit and just one `s`.
-- **Should more wordings be known?** Taken as no, since unknown ones may be missed or paired wrongly.
-  rustc's ``can't compare `A` with `B` `` can come out as ``can't compare `$1` with `$2` ``. GCC's
-  `invalid ‘static_cast’` and "distinct pointer types" and javac's "incomparable types" are missed
-  too. TypeScript's `{ from: A<x>; to: A<y>; }` is split at its fields, and gets false `differs` lines.
 - **Should an error end after some amount of other text?** Taken as no. Test output after a build's
   last warning isn't printed until the log ends, and 37 MB of it with brackets took 1 GB of memory.
 
@@ -46,6 +42,7 @@
 - A name that isn't shortened still counts as one of its error's types, unless it's in source code
   or a progress line. An error keeps all its defaults if cutting them would change how it parses.
 - A comparison is recognized by English words, such as "expected … found" or "convert … to".
+- If a line has more than one of the wordings that README.md lists, only the first counts.
 - An aka counts inside the quotes too, as an old GCC writes it: `‘Row {aka vector<T>}’`.
 - In a wording that README.md doesn't list, an aka is compared with a type that has no brackets, if
   both are quoted on one line, as in `from 'int' to 'Row' {aka 'vector<T>'}`. So `vector<` stays in

@@ -50,6 +50,11 @@ wrongly. In each of these wordings, only A and B are compared, even if one has n
 - `SIGNATURE: cannot convert argument N from A to B`
 - `cannot convert A to B for argument N to SIGNATURE`
 - `cannot use EXPRESSION (… of … type A) as B …`
+- `can't compare A with B`
+- `comparison between distinct pointer types A and B`
+- `invalid ‘static_cast’ from type A to type B`, likewise with C++'s other named casts, and
+  `invalid cast from type A to type B`
+- `incomparable types: A and B`
 
 Elsewhere it goes by words such as "expected … found" or "convert … to", and compares the names on
 either side of them. When a type is followed by `{aka …}` or `(aka …)`, the type inside the aka is

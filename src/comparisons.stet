@@ -14,7 +14,7 @@ pub data Comparison {
   last_line: Size,
 }
 
-// A line only compares types if one of its words starts like this.
+// Outside the listed wordings, a line only compares types if one of its words starts like this.
 const cue_stems: List<Text> = [
   "expect", "found", "actual", "have", "want", "required:", "convert", "conversion", "assign",
   "initializ", "bind", "operand", "conflicting", "incompatible", "mismatch", "cannot", "passing",
@@ -40,12 +40,13 @@ pub fn find(parsed: Message) -> List<Comparison> {
     gaps = words_between_names(parsed.tree, line)
     is_continued = above is not none and continues_line_above(gaps[0])
     has_cue = gaps.any(words => words.any(is_cue))
-    if not is_continued and not has_cue { continue }
+    may_compare = is_continued or has_cue or gaps.any(words => words.any(wordings.is_keyword))
+    if not may_compare { continue }
 
-    Reading { sides, has_plain_side } = read_sides(parsed.tree, line, gaps)
+    Reading { sides, is_listed, has_plain_side } = read_sides(parsed.tree, line, gaps)
     if sides is [right] and is_continued and above is some(left) {
       found.push(between(parsed, left, right, first_line: index - 1, last_line: index))
-    } else if has_cue {
+    } else if has_cue or is_listed {
       if sides is [left] {
         unpaired = left
         if has_plain_side { found.push(between(parsed, left, [], index, index)) }
@@ -78,6 +79,7 @@ fn between(
 
 type Reading {
   sides: List<List<Id>>,
+  is_listed: Bool = false,
   has_plain_side: Bool = false,  // whether the only side is set against a type without brackets
 }
 
@@ -87,7 +89,8 @@ fn read_sides(tree: Tree, line: Line, gaps: [Words]) -> Reading {
   }
 
   said = sentence.of(tree, line)
-  sides: List<List<Id>> = match wordings.sides_in(said.text) {
+  listed = wordings.sides_in(said)
+  sides: List<List<Id>> = match listed {
     some(known) => [said.names_in(known.left), said.names_in(known.right)]
     none => split_at_pivots(line.names, gaps)
   }
@@ -95,12 +98,13 @@ fn read_sides(tree: Tree, line: Line, gaps: [Words]) -> Reading {
   typedefs = names_before_akas(said)
   Reading {
     sides: sides.map(side => side.filter(id => not typedefs.has(id))),
+    is_listed: listed is not none,
     has_plain_side: sides.size == 1 and compares_an_aka(said),
   }
 }
 
 // A Sentence takes time to make, and is only of use for an aka or a known wording.
-fn needs_sentence(word: List<u8>) -> Bool { word.ends_with("aka") or wordings.is_verb(word) }
+fn needs_sentence(word: List<u8>) -> Bool { word.ends_with("aka") or wordings.is_keyword(word) }
 
 // In `'Row<T>' {aka 'vector<T>'}`, the compiler compares the vector.
 fn names_before_akas(said: Sentence) -> Set<Id> {

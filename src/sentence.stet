@@ -8,31 +8,33 @@ const blank: u8 = '_'  // stands for a name, or for a byte of a string
 
 pub type Sentence {
   pub readonly text: List<u8>,
+  // The same, byte for byte, but with the words of its strings, and with `"` and backticks.
+  pub readonly verbatim: List<u8>,
   names: List<Id>,
   positions: List<Size>,  // where each name is in the text
 }
 
 pub fn of(tree: Tree, line: Line) -> Sentence {
-  var text = List<u8>(), positions = List<Size>()
+  var verbatim = List<u8>(), positions = List<Size>()
   for index, gap in tree.gaps(line.body, line.names) {
     if index > 0 {
-      positions.push(text.size)
-      text.push(blank)
+      positions.push(verbatim.size)
+      verbatim.push(blank)
     }
 
-    add_words(edit text, tokens.without_colors(tree.slice(gap)))
+    add_words(edit verbatim, tokens.without_colors(tree.slice(gap)))
   }
 
+  var text = verbatim.replace("`", "'")
   blank_strings(edit text)
-  Sentence { text: text.replace("\"", "'"), names: line.names, positions }
+  Sentence { text: text.replace("\"", "'"), verbatim, names: line.names, positions }
 }
 
 fn add_words(edit text: List<u8>, words: [u8]) {
   var at = 0
   while at < words.size {
     quote_size = tokens.quote_size(words[at..])
-    is_quote = quote_size is not none or words[at] == '`'
-    text.push(if is_quote { '\'' } else { words[at].lower_ascii() })
+    text.push(if quote_size is not none { '\'' } else { words[at].lower_ascii() })
     at += quote_size else 1
   }
 }

@@ -1,17 +1,43 @@
-// The wordings that quote an expression or a signature beside the two types that they compare.
-// These functions read the text of a Sentence.
-import ./sentence
+// The wordings that README.md lists, in which it's known just where the two compared types are.
+// Each `text` here is that of a Sentence.
+import ./sentence { Sentence }
 import ./tokens { Span }
 
-// Where the two compared types are, each with any aka that follows it.
-pub data Sides { left: Span, right: Span }
+// Where a wording was found, and its two types, each with any aka that follows it.
+pub data Sides { start: Size, left: Span, right: Span }
 
-// Every wording below has one of these words.
-pub fn is_verb(word: [u8]) -> Bool { word == "convert".bytes or word == "use".bytes }
+// These wordings go `OPENING A LINK B`. The others also quote an expression or a signature.
+table Frame        | opening: Str                                 | link: Str {
+  cannot_compare   | "can't compare "                             | " with "
+  pointers         | "comparison between distinct pointer types " | " and "
+  cast             | "invalid cast from type "                    | " to type "
+  static_cast      | "invalid 'static_cast' from type "           | " to type "
+  const_cast       | "invalid 'const_cast' from type "            | " to type "
+  dynamic_cast     | "invalid 'dynamic_cast' from type "          | " to type "
+  reinterpret_cast | "invalid 'reinterpret_cast' from type "      | " to type "
+  incomparable     | "incomparable types: "                       | " and "
+}
 
-pub fn sides_in(text: [u8]) -> Sides? {
-  if cannot_use(text) is some(sides) { return sides }
+// Every wording has one of these words.
+const keywords: List<Text> = ["convert", "use", "compare", "distinct", "invalid", "incomparable"]
 
+pub fn is_keyword(word: List<u8>) -> Bool { keywords.any(keyword => word == keyword.bytes) }
+
+// One wording may seem to be inside an expression or a type of another, so the first one counts.
+pub fn sides_in(said: Sentence) -> Sides? {
+  var found = Frame.all.filter_map(frame => framed(said, frame))
+  if (cannot_use(said.text) else cannot_convert(said.text)) is some(sides) { found.push(sides) }
+  found.min_by(sides => sides.start)
+}
+
+fn framed(said: Sentence, frame: Frame) -> Sides? {
+  start = try end_of(said.text, frame.opening)
+  left = type_at(said.verbatim, start, frame.link)
+  if not said.verbatim[left.end..].starts_with(frame.link) { return none }
+  Sides { start, left, right: type_at(said.verbatim, left.end + frame.link.size) }
+}
+
+fn cannot_convert(text: [u8]) -> Sides? {
   start = try (end_of(text, "cannot convert ") else end_of(text, "could not convert "))
   convert_from(text, start) else convert_for_argument(text, start)
 }
@@ -20,7 +46,7 @@ pub fn sides_in(text: [u8]) -> Sides? {
 fn convert_from(text: [u8], start: Size) -> Sides? {
   from = try word_before_type(text, start, " from ")
   to = try word_before_type(text, from.end, " to ")
-  Sides { left: Span { start: from.end, end: to.start }, right: type_at(text, to.end) }
+  Sides { start, left: Span { start: from.end, end: to.start }, right: type_at(text, to.end) }
 }
 
 // Matches `A to B for argument N to SIGNATURE`.
@@ -30,7 +56,7 @@ fn convert_for_argument(text: [u8], start: Size) -> Sides? {
 
   end = start + types.size
   to = try word_before_type(text[..end], start, " to ")
-  Sides { left: Span { start, end: to.start }, right: Span { start: to.end, end } }
+  Sides { start, left: Span { start, end: to.start }, right: Span { start: to.end, end } }
 }
 
 // Matches Go's `cannot use EXPRESSION (… of … type A) as B …`. It reads from the right, since the
@@ -45,6 +71,7 @@ fn cannot_use(text: [u8]) -> Sides? {
   left_start = start + operand.size - described.size
   (left, _) = described.cut_bytes(" constrained by ")
   Sides {
+    start,
     left: Span { start: left_start, end: left_start + left.size },
     right: type_at(text, text.size - rest.size),
   }
@@ -71,16 +98,17 @@ fn word_before_type(text: [u8], from: Size, word: Str) -> Span? {
 // One of these follows a type that isn't in quotes.
 const endings: List<Text> = [" value", " in ", " for ", ": "]
 
-// Finds the extent of the type at `start`, with its aka.
-fn type_at(text: [u8], start: Size) -> Span {
-  var depth = 0, is_closed = false
-  for at in start..text.size {
+// Finds the extent of the type at `start`, with its aka. With no quotes, it also ends at `link`.
+fn type_at(text: [u8], start: Size, link: Str? = none) -> Span {
+  var depth = 0, is_closed = false, at = start
+  while at < text.size {
     rest = text[at..]
     if depth == 0 {
-      is_over = if text[start] == '\'' {
+      is_over = if text[start] is '\'' | '"' | '`' {
         is_closed and rest[0] == ' ' and not sentence.starts_with_aka(rest)
       } else {
         endings.any(ending => rest.starts_with(ending))
+          or (link is some(words) and rest.starts_with(words))
       }
 
       if is_over { return Span { start, end: at } }
@@ -92,8 +120,15 @@ fn type_at(text: [u8], start: Size) -> Span {
       // MSVC has quotes inside a type, as in `anonymous namespace'::Widget.
       ['\'', 'a'..='z' | '0'..='9', ..] | ['\'', ':', ':', ..] => {}
       ['\'', ..] if depth == 0 and at > start => is_closed = true
+      // These marks come in pairs, around the whole type or around a string in it.
+      ['"' | '`', ..] => {
+        if at == start { is_closed = true }
+        at += (tokens.literal_size(rest) else break) - 1
+      }
       _ => {}
     }
+
+    at += 1
   }
 
   Span { start, end: text.size }

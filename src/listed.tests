@@ -53,3 +53,20 @@ test "GCC's distinct pointer types and invalid casts are comparisons" with scena
 
     """
 }
+
+test "a TypeScript type isn't split at a field or a parameter named `to`" with scenarios {
+  log = """
+    a.ts(3,7): error TS2322: Type '\{ from: Box<string>; to: Box<number>; }' is not assignable to type '\{ from: Box<string>; to: Box<boolean>; }'.
+    a.ts(8,5): error TS2345: Argument of type '(from: Box<string>, to: Box<number>) => void' is not assignable to parameter of type '(from: Box<string>, to: Box<boolean>) => void'.
+
+    """
+  expect filtered(log) == """
+    let $1 = Box<string>
+    a.ts(3,7): error TS2322: Type '\{ from: $1; to: Box<number>; }' is not assignable to type '\{ from: $1; to: Box<boolean>; }'.
+      differs in argument 1 of Box: number vs boolean
+    let $1 = Box<string>
+    a.ts(8,5): error TS2345: Argument of type '(from: $1, to: Box<number>) => void' is not assignable to parameter of type '(from: $1, to: Box<boolean>) => void'.
+      differs in argument 1 of Box: number vs boolean
+
+    """
+}

@@ -3,6 +3,9 @@
 ## Open questions
 - **Is `[1 2s]` or `[s]` a stamp?** Taken as no. "Any number of spaces, digits and `s`" is read as
   three parts in that order, with at least one digit and just one `s`.
+- **Should the fields of TypeScript objects be paired by name?** Taken as no, since the ticket only
+  asks for A and B to be found. They're paired by position, so `{ to: Box<x>; }` against
+  `{ from: Box<y>; to: Box<z>; }` gets the misleading line `x vs y`.
 - **Should an error end after some amount of other text?** Taken as no. Test output after a build's
   last warning isn't printed until the log ends, and 37 MB of it with brackets took 1 GB of memory.
 

@@ -55,6 +55,8 @@ wrongly. In each of these wordings, only A and B are compared, even if one has n
 - `invalid ‘static_cast’ from type A to type B`, likewise with C++'s other named casts, and
   `invalid cast from type A to type B`
 - `incomparable types: A and B`
+- `Type A is not assignable to type B`, whatever words A and B hold, and likewise
+  `Argument of type A is not assignable to parameter of type B`
 
 Elsewhere it goes by words such as "expected … found" or "convert … to", and compares the names on
 either side of them. When a type is followed by `{aka …}` or `(aka …)`, the type inside the aka is

@@ -16,10 +16,14 @@ table Frame        | opening: Str                                 | link: Str {
   dynamic_cast     | "invalid 'dynamic_cast' from type "          | " to type "
   reinterpret_cast | "invalid 'reinterpret_cast' from type "      | " to type "
   incomparable     | "incomparable types: "                       | " and "
+  argument         | "argument of type "                          | " is not assignable to parameter of type "
+  not_assignable   | "type "                                      | " is not assignable to type "
 }
 
 // Every wording has one of these words.
-const keywords: List<Text> = ["convert", "use", "compare", "distinct", "invalid", "incomparable"]
+const keywords: List<Text> = [
+  "convert", "use", "compare", "distinct", "invalid", "incomparable", "assignable",
+]
 
 pub fn is_keyword(word: List<u8>) -> Bool { keywords.any(keyword => word == keyword.bytes) }
 
@@ -31,10 +35,24 @@ pub fn sides_in(said: Sentence) -> Sides? {
 }
 
 fn framed(said: Sentence, frame: Frame) -> Sides? {
-  start = try end_of(said.text, frame.opening)
-  left = type_at(said.verbatim, start, frame.link)
-  if not said.verbatim[left.end..].starts_with(frame.link) { return none }
-  Sides { start, left, right: type_at(said.verbatim, left.end + frame.link.size) }
+  left = try before_link(said, frame)
+  Sides { start: left.start, left, right: type_at(said.verbatim, left.end + frame.link.size) }
+}
+
+// Finds the first type that has the opening in front of it and the link after it. A link that's
+// inside the type doesn't count.
+fn before_link(said: Sentence, frame: Frame) -> Span? {
+  first = try end_of(said.text, frame.opening)
+  first_link = first + try said.verbatim[first..].find_bytes(frame.link)
+  var start = first
+  loop {
+    left = type_at(said.verbatim, start, frame.link)
+    if said.verbatim[left.end..].starts_with(frame.link) { return left }
+    start = left.end + (end_of(said.text[left.end..], frame.opening) else break)
+  }
+
+  // TypeScript cuts a long type short, even inside a bracket or a string.
+  Span { start: first, end: first_link }
 }
 
 fn cannot_convert(text: [u8]) -> Sides? {
@@ -117,7 +135,9 @@ fn type_at(text: [u8], start: Size, link: Str? = none) -> Span {
     match rest {
       ['(' | '[' | '{', ..] => depth += 1
       [')' | ']' | '}', ..] if depth > 0 => depth -= 1
-      // MSVC has quotes inside a type, as in `anonymous namespace'::Widget.
+      // A type can have quotes inside, as in 'on' | 'off' or MSVC's `anonymous namespace'::Widget.
+      ['\'', 'a'..='z' | '0'..='9', ..] if depth == 0 and text[start..at] is ['\''] | [.., ' '] =>
+        at += rest[1..].find('\'').map(size => size + 1) else 0
       ['\'', 'a'..='z' | '0'..='9', ..] | ['\'', ':', ':', ..] => {}
       ['\'', ..] if depth == 0 and at > start => is_closed = true
       // These marks come in pairs, around the whole type or around a string in it.

@@ -68,6 +68,14 @@ do
   { cat log; echo '  differs in argument 1 of A: x vs y'; } | cmp - out
 done
 
+# TypeScript's wording, after very many false starts, and with very many of its words in a string.
+starts="$(repeat 100000 "type 'A<w>' type \"\" ")"
+link="' is not assignable to type '"
+words="\"$(repeat 100000 "$link")\""
+printf '%s\n' "error: ${starts}Type '$words | A<x>$link$words | A<y>' $(repeat 100000 " 'a \`")" > log
+filter
+{ cat log; echo '  differs in argument 1 of A: x vs y'; } | cmp - out
+
 # A long log of many errors.
 yes 'a.cpp:1:2: error: a_long_template<char> a_long_template<char>' | head -n 200000 > log
 filter

@@ -24,3 +24,14 @@ test "$(timeout 30 head -n 1 <&4)" = 'a.c:1: error: vector<int>'
 exec 3>&-
 test "$(cat <&4)" = 'a.c:2: error: second'
 wait $!
+
+# So does test output after a warning, though no other error follows.
+"$PROGRAM" < to_filter > from_filter &
+exec 3> to_filter 4< from_filter
+{ echo 'a.c:1: warning: last'; seq 1000; seq -f 'test<%g>' 1001; } > log
+cat log >&3
+timeout 30 head -n 2001 <&4 > out
+head -n 2001 log | cmp - out
+exec 3>&-
+test "$(cat <&4)" = 'test<1001>'
+wait $!

@@ -1,0 +1,22 @@
+// An error ends at most 1,000 lines after the compiler's last word on it.
+import server/scenarios
+import ./command { filtered }
+
+const widget = "std::vector<app::Widget>"
+const gadget = "std::vector<app::Gadget>"
+
+fn ok(count: Size) -> Text { "ok\n".repeat(count) }
+
+fn warning(name: Str) -> Text { "a.cpp:1:2: warning: unused ‘{name}’\n" }
+
+test "the 1,000th line after a headline belongs to it, and the next doesn't" with scenarios {
+  late = "b.cpp:1:2: warning: unused ‘{widget}’\n{ok(1000)}saw {widget}\n"
+  expect filtered("{warning(widget)}{ok(999)}saw {widget}\n{late}")
+    == "let $1 = {widget}\n{warning("$1")}{ok(999)}saw $1\n{late}"
+}
+
+test "a note gives an error 1,000 more lines, and then a new log starts" with scenarios {
+  middle = "{ok(600)}b.h:3:4: note: declared here\n{ok(999)}"
+  expect filtered("{warning(widget)}{middle}saw {widget}\nsaw {gadget}\nsaw {gadget}\n")
+    == "let $1 = {widget}\n{warning("$1")}{middle}saw $1\nlet $1 = {gadget}\nsaw $1\nsaw $1\n"
+}

@@ -6,8 +6,12 @@
 - **Should the fields of TypeScript objects be paired by name?** Taken as no, since the ticket only
   asks for A and B to be found. They're paired by position, so `{ to: Box<x>; }` against
   `{ from: Box<y>; to: Box<z>; }` gets the misleading line `x vs y`.
-- **Should an error end after some amount of other text?** Taken as no. Test output after a build's
-  last warning isn't printed until the log ends, and 37 MB of it with brackets took 1 GB of memory.
+- **May the limit of 1,000 lines part source code from its underline?** Taken as no, since the code
+  would be shortened, and rule 4 outranks the limit. So if the 1,000th line has a type in it, or
+  reads like a headline, a context line or a note, it waits for the next. If that's its underline,
+  it's printed with it.
+- **May the limit part an "expected" line from the "found" line under it?** Taken as yes, since what
+  follows is a new log. The two types then aren't compared, and either may become an alias.
 
 ## Rules that must always hold
 1. Two different types never shorten to the same text within one error.
@@ -22,6 +26,8 @@
    compiler is comparing. An aka stands in for the type in front of it.
 8. Putting stamps on a log's lines changes nothing in the output, except that each of those lines
    has its stamp.
+9. However long the plain text after an error runs, it's printed as it comes, at most 1,000 lines
+   late.
 
 ## Other rules
 - Names that differ in more than spacing are different types, even `vector<int>` and
@@ -33,6 +39,10 @@
   the next one, and includes its notes. Aliases are numbered from 1 in each.
 - Two progress lines in a row, such as `[ 50%] …` or `make: …`, also end an error. Until an error
   ends, it's held in memory and isn't printed. Progress lines are never shortened.
+- Text outside any error is held from its first line with `<` or `[`, or that looks like an excerpt,
+  and its 1,000 lines count from there. Notes don't extend it. If it reaches the limit among context
+  lines, it ends in front of them, and they begin an error.
+- A `help:` or a `note:` in source code, or in a label under it, gives an error no more lines.
 - Errors that a parallel build has mixed together aren't sorted out.
 - typetrim doesn't know its own output. A second pass repeats the `differs` lines.
 - A piece gets an alias if it appears twice and would be 20 bytes or more as shown, or 10 if both

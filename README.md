@@ -42,6 +42,14 @@ both. The lines that typetrim adds have no stamp.
 No other prefix is skipped, and nor is a second stamp. Behind one, typetrim can't tell source code
 from messages, or where an error ends, so remove it first, as with `cut -d' ' -f2-`.
 
+## Long output
+An error is printed once it ends. That's at the latest 1,000 lines after its last headline, context
+line, or `note:` or `help:` line. The 1,000th line still belongs to it, and what follows is read
+like the start of a new log. Text outside any error is likewise taken 1,000 lines at a time at most.
+
+There's one exception. If the 1,000th line may be source code, typetrim waits for the next. If that
+one underlines it, they're printed together, so that the code isn't shortened.
+
 ## Which types are compared
 Comparisons are found by their wording. One that typetrim doesn't know may be missed, or paired
 wrongly. In each of these wordings, only A and B are compared, even if one has no brackets:
@@ -103,12 +111,15 @@ Only tested, with examples, generated types and jumbled text:
 - File names, line numbers, source excerpts, progress lines and broken names are printed as they
   came, even where the same text is shortened elsewhere in the error.
 - Stamps change nothing else in the output.
-- Each error in a log of several defines its own aliases, and no line is added inside an excerpt.
+- Each error in a log of several defines its own aliases, and no line is added inside an excerpt,
+  unless the limit of 1,000 lines falls there.
+- Errors and other text end at that limit, and are printed then, even from a pipe that stays open.
 - Every difference between compared types stays in view, at any depth and with or without a table,
   and is named if the types line up. NOTES.md says what may shrink if they don't.
 - A `differs` line is about the same position on both sides, even in a tuple or a function's type,
   and never about a part that the compiler left out.
 - In the wordings listed above, and with an aka, nothing but the two types is compared.
-- The built program handles names 100,000 levels deep, and a log of 200,000 errors.
+- The built program handles names 100,000 levels deep, a log of 200,000 errors, and 500,000 lines of
+  test output.
 
 The wordings of Clang, MSVC and TypeScript were only tried on hand-written samples.

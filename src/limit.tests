@@ -20,3 +20,21 @@ test "a note gives an error 1,000 more lines, and then a new log starts" with sc
   expect filtered("{warning(widget)}{middle}saw {widget}\nsaw {gadget}\nsaw {gadget}\n")
     == "let $1 = {widget}\n{warning("$1")}{middle}saw $1\nlet $1 = {gadget}\nsaw $1\nsaw $1\n"
 }
+
+test "source code in the 1,000th line is untouched, and keeps its underline" with scenarios {
+  rest = "{ok(999)}  {widget} x;\n  ^\n"
+  expect filtered("{warning(widget)}{rest}saw {gadget}\nsaw {gadget}\n")
+    == "{warning(widget)}{rest}let $1 = {gadget}\nsaw $1\nsaw $1\n"
+}
+
+test "text outside any error is taken 1,000 lines at a time, even with notes" with scenarios {
+  expect filtered("note: {widget}\n".repeat(2001))
+    == ("let $1 = {widget}\n" + "note: $1\n".repeat(1000)).repeat(2) + "note: {widget}\n"
+}
+
+test "the limit on other text doesn't part an error from its context" with scenarios {
+  text = "saw {gadget}\n{ok(each(996..=1000))}"
+  context = "In file included from a.h:1:\na.cpp: In function ‘f(NAME)’:\n"
+  expect filtered(text + context.replace("NAME", widget) + warning(widget))
+    == text + "let $1 = {widget}\n" + context.replace("NAME", "$1") + warning("$1")
+}

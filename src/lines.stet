@@ -8,7 +8,8 @@ pub type Role =
   | excerpt   // quotes source code, underlines it, or only says where it is
   | label     // is drawn under an excerpt, in its margin, and may name types
   | progress  // comes from the build tool
-  | detail    // anything else, such as a note
+  | note      // says more about an error, after `note:` or `help:`
+  | detail    // anything else
 
 const blanks = ascii_set(" \t")
 const digits = ascii_set("0123456789")
@@ -66,7 +67,7 @@ fn role_by_severity(message: [u8]) -> Role? {
     for word in words {
       (severity, _) = word.cut('[')
       if is_any_of(severity, ["error", "warning"]) { return :headline }
-      if is_any_of(severity, ["note", "help"]) { return :detail }
+      if is_any_of(severity, ["note", "help"]) { return :note }
     }
   }
 
@@ -141,7 +142,7 @@ pub fn message_start(line: [u8], role: Role) -> Size? {
     :excerpt | :progress => none
     // Shortening any label but the last would move the ones after it.
     :label => line.trim_end().find_last_bytes("  ") else 0
-    :headline | :lead_in | :detail =>
+    :headline | :lead_in | :note | :detail =>
       tokens.size_with_colors(line, location_size(tokens.without_colors(line)))
   }
 }

@@ -26,16 +26,14 @@ test "lead-ins" {
   ])
 }
 
-test "details" {
-  all_are(:detail, [
+test "notes and details" {
+  all_are(:note, [
     "a.cpp:9:11: note: error: is quoted here",
     "error.h:9:11: note:   candidate",
     "  = note: expected struct `A<B>`",
-    " --> see A<B>",
-    "... and A<B>",
-    "found: std::error::Error",
-    "",
+    "help: try this",
   ])
+  all_are(:detail, [" --> see A<B>", "... and A<B>", "found: std::error::Error", ""])
 }
 
 test "excerpts, labels and progress" {

@@ -81,3 +81,9 @@ yes 'a.cpp:1:2: error: a_long_template<char> a_long_template<char>' | head -n 20
 filter
 test "$(grep -cxF 'let $1 = a_long_template<char>' out)" = 200000
 test "$(grep -cxF 'a.cpp:1:2: error: $1 $1' out)" = 200000
+
+# Long test output after a warning, which is taken 1,000 lines at a time.
+{ echo 'a.cpp:1:2: warning: last'; seq -f 'test %.0f: a_long_template<char>' 500000; } > log
+filter
+test "$(grep -cxF 'let $1 = a_long_template<char>' out)" = 500
+grep -v '^let ' out | sed 's/\$1/a_long_template<char>/' | cmp - log

@@ -158,6 +158,6 @@ pub fn starts_with_location(raw_line: [u8]) -> Bool {
   location_size(line) > 0 and not blanks.has(line[0])
 }
 
-fn is_underlined_by(next_line: [u8]) -> Bool {
+pub fn is_underlined_by(next_line: [u8]) -> Bool {
   is_underline(tokens.without_colors(next_line).trim_end())
 }

@@ -10,7 +10,8 @@ const max_lines = 1000
 pub type Splitter {
   held: List<u8> = [],
   undecided: List<u8> = [],  // the last line, if only the next can show whether it's source code
-  lead_in: Size? = none,     // where the lines begin that may turn out to belong to the next error
+  undecided_role: Role = :detail,  // what that line is if it isn't
+  lead_in: Size? = none,  // where the lines begin that may turn out to belong to the next error
   last_was_progress: Bool = false,
   outside_lines: Size? = 0,  // how many lines are held, or none if they're an error
   trailing_lines: Size = 0,  // how many have come since the last headline, lead-in or note
@@ -28,6 +29,7 @@ pub fn Splitter.push(edit self, line: [u8]) -> [List<u8>; 2] {
   role = lines.role_of(body)
   if @depends_on_next(line, role) {
     @undecided.extend(line)
+    @undecided_role = role
     return [first, []]
   }
 
@@ -60,8 +62,8 @@ fn Splitter.decide(edit self, next_body: [u8]) -> List<u8> {
 
   if @undecided.is_empty() { return [] }
   line = replace(edit @undecided, [])
-  role = lines.role_before(stamps.strip(line), next_body)
-  @add(line, role, is_underlined: role is :excerpt)
+  is_underlined = lines.is_underlined_by(next_body)
+  @add(line, if is_underlined { :excerpt } else { @undecided_role }, is_underlined)
 }
 
 fn Splitter.add(edit self, line: [u8], role: Role, is_underlined: Bool = false) -> List<u8> {

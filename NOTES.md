@@ -1,17 +1,7 @@
 # Notes
 
 ## Open questions
-- **Is `[1 2s]` or `[s]` a stamp?** Taken as no. "Any number of spaces, digits and `s`" is read as
-  three parts in that order, with at least one digit and just one `s`.
-- **Should the fields of TypeScript objects be paired by name?** Taken as no, since the ticket only
-  asks for A and B to be found. They're paired by position, so `{ to: Box<x>; }` against
-  `{ from: Box<y>; to: Box<z>; }` gets the misleading line `x vs y`.
-- **May the limit of 1,000 lines part source code from its underline?** Taken as no, since the code
-  would be shortened, and rule 4 outranks the limit. So if the 1,000th line has a type in it, or
-  reads like a headline, a context line or a note, it waits for the next. If that's its underline,
-  it's printed with it.
-- **May the limit part an "expected" line from the "found" line under it?** Taken as yes, since what
-  follows is a new log. The two types then aren't compared, and either may become an alias.
+None.
 
 ## Rules that must always hold
 1. Two different types never shorten to the same text within one error.
@@ -42,6 +32,13 @@
 - Text outside any error is held from its first line with `<` or `[`, or that looks like an excerpt,
   and its 1,000 lines count from there. Notes don't extend it. If it reaches the limit among context
   lines, it ends in front of them, and they begin an error.
+- The limit of 1,000 lines never parts source code from its underline, since rule 4 outranks it. If
+  the 1,000th line has a type in it, or reads like a headline, a context line or a note, it waits
+  for the next. If that's its underline, it's printed with it.
+- The limit may part an "expected" line from the "found" line under it. The two types then aren't
+  compared, and either may become an alias.
+- A stamp like `[   12s]` is any spaces, at least one digit and one `s`, in that order. So `[1 2s]`
+  and `[s]` aren't stamps.
 - A `help:` or a `note:` in source code, or in a label under it, gives an error no more lines.
 - Errors that a parallel build has mixed together aren't sorted out.
 - typetrim doesn't know its own output. A second pass repeats the `differs` lines.
@@ -56,6 +53,7 @@
   or a progress line. An error keeps all its defaults if cutting them would change how it parses.
 - A comparison is recognized by English words, such as "expected … found" or "convert … to".
 - If a line has more than one of the wordings that README.md lists, only the first counts.
+- The fields of TypeScript objects are paired by position, and not by name.
 - An aka counts inside the quotes too, as an old GCC writes it: `‘Row {aka vector<T>}’`.
 - In a wording that README.md doesn't list, an aka is compared with a type that has no brackets, if
   both are quoted on one line, as in `from 'int' to 'Row' {aka 'vector<T>'}`. So `vector<` stays in

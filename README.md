@@ -70,6 +70,9 @@ Elsewhere it goes by words such as "expected … found" or "convert … to", and
 either side of them. When a type is followed by `{aka …}` or `(aka …)`, the type inside the aka is
 compared in its place. A name that isn't compared is shortened like any other text of its error.
 
+The fields of TypeScript's objects are paired by position, and not by name. So `{ to: Box<x>; }`
+against `{ from: Box<y>; to: Box<z>; }` gets the misleading line `x vs y`.
+
 ## Tables of defaults
 `--defaults TABLE`, or `-d`, can be given more than once. Without it, no argument is removed.
 tables/ has one for C++ and one for Rust. Each line is like a template's declaration:

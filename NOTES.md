@@ -1,7 +1,17 @@
 # Notes
 
 ## Open questions
-None.
+All of these are about `--fill`.
+- **Is the sign in `(N > 3)` or `'>'` a bracket?** Taken as yes, since the ticket only excepts
+  operators' names and `->`. So `enable_if_t<(N > 3), T>` is unbalanced, and its text isn't filled.
+- **Is a name filled inside a file name, or inside another `[with …]` in the signature?** Taken as
+  no, since rule 4 keeps the first, and the ticket leaves the second alone. The entry stays, with
+  all its uses. A file name is known there by a dot and a line number, as in `src/T/a.cpp:3`.
+- **Is the `T` in the literal `'T'` a use?** Taken as yes, since filling goes by spelling.
+- **May two filled names lose different defaults, and so become the same text?** Taken as yes. It
+  takes two lines of a table for one name, and each is then one type with the short spelling.
+- **When is "ten times as long" measured?** Taken as before any defaults or same-sided entries go,
+  in bytes between the quotation marks. A clause with no entries left counts as nothing.
 
 ## Rules that must always hold
 1. Two different types never shorten to the same text within one error.
@@ -18,10 +28,15 @@ None.
    has its stamp.
 9. However long the plain text after an error runs, it's printed as it comes, at most 1,000 lines
    late.
+10. Filling never loses a value or mixes two up: each name in a clause either keeps its entry and
+    all its uses, or has its own value at every use.
+11. With `--fill`, only signatures and their clauses are filled, no line is lost or moved, and every
+    other rule holds for the filled error. Without it, nothing is filled.
 
 ## Other rules
 - Names that differ in more than spacing are different types, even `vector<int>` and
-  `vector<int, allocator<int>>`. If one error has both, the longer one keeps its arguments.
+  `vector<int, allocator<int>>`. If one error has both, the longer one keeps its arguments, unless
+  filling changed it.
 - Defaults are removed first. An alias expands, byte for byte, to the text that was left. With no
   table, that's the compiler's own text.
 - There's no built-in table. Nothing is removed without `--defaults`.
@@ -33,8 +48,8 @@ None.
   and its 1,000 lines count from there. Notes don't extend it. If it reaches the limit among context
   lines, it ends in front of them, and they begin an error.
 - The limit of 1,000 lines never parts source code from its underline, since rule 4 outranks it. If
-  the 1,000th line has a type in it, or reads like a headline, a context line or a note, it waits
-  for the next. If that's its underline, it's printed with it.
+  the 1,000th line has a type in it, would be filled, or reads like a headline, a context line or a
+  note, it waits for the next. If that's its underline, it's printed with it.
 - The limit may part an "expected" line from the "found" line under it. The two types then aren't
   compared, and either may become an alias.
 - A stamp like `[   12s]` is any spaces, at least one digit and one `s`, in that order. So `[1 2s]`
@@ -81,3 +96,12 @@ None.
 - Source code is known by its margin, or by a line of just `^` and `~` under it. With no margin or
   indentation, code that has something like `a.c:1: error:` ahead of any quote begins a new error.
 - Added lines end with CR LF if the error's first line does.
+- A name that filling changed loses its defaults whatever else its error has, even a colored name.
+  One that's wholly inside a value wasn't changed, and is shortened like any other.
+- An entry is malformed unless it has just one ` = ` outside brackets, with text on both sides. So
+  an old GCC's `[with T = int, U = char]` isn't filled.
+- A use in the LEFT of an entry that stays has to be whole too, if its value needs that. One in the
+  LEFT of an entry that's filled doesn't count.
+- If a signature starts with several `template<…>` in a row, a use in any of them keeps its entry.
+- A `'` straight after a word opens no quoted text, and a character such as `'a'` doesn't end one.
+- Of the labels on a line under an excerpt, only the last is filled, as only the last is shortened.

@@ -62,7 +62,9 @@ pub table closer_of(opener: u8) -> u8 {
   else => '}'
 }
 
-fn may_start_literal(line: [u8], at: Size) -> Bool { at == 0 or before_literal.has(line[at - 1]) }
+pub fn may_start_literal(line: [u8], at: Size) -> Bool {
+  at == 0 or before_literal.has(line[at - 1])
+}
 
 // Measures a string, a character or a lifetime.
 pub fn literal_size(text: [u8]) -> Int? {

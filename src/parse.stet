@@ -156,6 +156,6 @@ fn trimmed(text: [u8], span: Span) -> Span {
   Span { start, end: start + text[start..span.end].trim_end().size }
 }
 
-fn is_file_name_byte(byte: u8) -> Bool {
+pub fn is_file_name_byte(byte: u8) -> Bool {
   byte is 'a'..='z' | 'A'..='Z' | '0'..='9' | '_' | '-' | '+' | '.' or byte >= 0x80
 }

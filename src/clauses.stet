@@ -40,3 +40,11 @@ fn name_in(left: [u8]) -> [u8]? {
   last = left[(left.find_last(' ') else -1) + 1..]
   if not last.is_empty() and last.all(tokens.is_word_byte) { last } else { none }
 }
+
+pub fn Entry.written(self, left: [u8]) -> List<u8> { concat([left, " = ", @value]) }
+
+// Writes a signature, and its clause if that has any entries.
+pub fn written(signature: [u8], entries: [List<u8>]) -> List<u8> {
+  if entries.is_empty() { return signature }
+  concat([signature, opening, entries.join("; ".bytes), "]"])
+}

@@ -16,7 +16,7 @@ pub type Kind =
 
 pub data Token { kind: Kind, end: Size }
 
-const escape: u8 = 0x1b
+pub const escape: u8 = 0x1b
 const blanks = ascii_set(" \t")
 const color_parameters = ascii_set("0123456789;:")
 const operator_symbols = ascii_set("<>=-")

@@ -1,0 +1,103 @@
+// Puts the values of GCC's `[with …]` clauses into their signatures. The error is then shortened as
+// if the compiler had written it that way.
+import ./clauses { Clause, Entry }
+import ./entries { Chosen }
+import ./lines
+import ./message
+import ./quotes
+import ./tokens { Span }
+
+const max_growth = 10  // how many times as long filling may make a quoted text
+
+type Edit { span: Span, text: List<u8> }
+
+pub fn error(text: [u8]) -> List<u8> {
+  var edits = List<Edit>()
+  for span in quoted_texts(text) {
+    if quoted(text[span.start..span.end]) is some(filled) {
+      edits.push(Edit { span, text: filled })
+    }
+  }
+
+  apply(text, edits)
+}
+
+// Finds the quoted texts that may be filled, which are those where a type may be shortened.
+fn quoted_texts(text: [u8]) -> List<Span> {
+  var found = List<Span>()
+  if not text.contains(clauses.opening) { return found }
+
+  for line in message.read(text).lines {
+    body = text[line.body.start..line.body.end]
+    offset = lines.message_start(body, line.role) else continue
+    shift = line.body.start + offset
+    for span in quotes.in_line(body[offset..]) {
+      found.push(Span { start: span.start + shift, end: span.end + shift })
+    }
+  }
+
+  found
+}
+
+// Returns none if the text is left alone.
+fn quoted(text: [u8]) -> List<u8>? {
+  if text.has(tokens.escape) { return none }
+
+  clause = try clauses.read(text)
+  chosen = entries.to_fill(clause)
+  staying = entries.staying(clause, chosen)
+
+  // It's measured before it's made, since it could grow with the square of the text's size.
+  size = clauses.written(clause.signature, staying.map(entry => entry.written(entry.left))).size
+    + growth(clause.signature, clause, chosen)
+    + staying.sum(entry => growth(entry.left, clause, chosen))
+  if size > max_growth * text.size { return none }
+
+  listed = staying.filter_map(entry => {
+    left = with_values(entry.left, clause, chosen)
+    if left == entry.value { none } else { entry.written(left) }
+  })
+
+  clauses.written(with_values(clause.signature, clause, chosen), listed)
+}
+
+// A use of a name that's filled in, and the value of that name.
+type Use { span: Span, value: [u8], needs_space: Bool }
+
+fn uses_in(text: [u8], clause: Clause, chosen: Chosen) -> List<Use> {
+  var found = List<Use>()
+  for span in entries.words(text) {
+    index = chosen.get(text[span.start..span.end]) else continue
+    value = clause.entries[index].value
+    found.push(Use { span, value, needs_space: value.ends_with(">") and text.get(span.end) == '>' })
+  }
+
+  found
+}
+
+fn Use.gap(self) -> [u8] {
+  if @needs_space { " " } else { "" }
+}
+
+fn growth(text: [u8], clause: Clause, chosen: Chosen) -> Int {
+  uses_in(text, clause, chosen).sum(use => use.value.size + use.gap().size - use.span.size())
+}
+
+fn with_values(text: [u8], clause: Clause, chosen: Chosen) -> List<u8> {
+  edits = uses_in(text, clause, chosen)
+    .map(use => Edit { span: use.span, text: concat([use.value, use.gap()]) })
+  apply(text, edits)
+}
+
+// The edits are in order, and don't overlap.
+fn apply(text: [u8], edits: [Edit]) -> List<u8> {
+  var edited = List<u8>(), at = 0
+  for change in edits {
+    edited.extend(text[at..change.span.start])
+    edited.extend(change.text)
+    at = change.span.end
+  }
+
+  edited.extend(text[at..])
+  edited
+}

@@ -12,14 +12,16 @@ pub fn holds(before: Tree, removed: [Span], after: Tree) -> Bool {
 fn shapes_outside(tree: Tree, spans: [Span]) -> List<Id> {
   var shapes = List<Id>()
   for node in tree.nodes {
-    if node.kind is not :name { continue }
-
-    next = spans.get(spans.partition_point(span => span.end <= node.span.start))
-    is_inside = next is some(span) and span.start <= node.span.start
-    if not is_inside { shapes.push(node.shape) }
+    if node.kind is :name and not starts_in(node.span, spans) { shapes.push(node.shape) }
   }
 
   shapes
+}
+
+// The spans are in order.
+pub fn starts_in(name: Span, spans: [Span]) -> Bool {
+  next = spans.get(spans.partition_point(span => span.end <= name.start))
+  next is some(span) and span.start <= name.start
 }
 
 fn stay_different(before: [Id], after: [Id]) -> Bool {

@@ -1,6 +1,8 @@
 // Puts the values of GCC's `[with …]` clauses into their signatures. The error is then shortened as
 // if the compiler had written it that way.
-import ./clauses { Clause, Entry }
+import ./changed
+import ./clauses { Clause }
+import ./defaults { Table }
 import ./entries { Chosen }
 import ./lines
 import ./message
@@ -11,10 +13,10 @@ const max_growth = 10  // how many times as long filling may make a quoted text
 
 type Edit { span: Span, text: List<u8> }
 
-pub fn error(text: [u8]) -> List<u8> {
+pub fn error(text: [u8], known: Table) -> List<u8> {
   var edits = List<Edit>()
   for span in quoted_texts(text) {
-    if quoted(text[span.start..span.end]) is some(filled) {
+    if quoted(text[span.start..span.end], known) is some(filled) {
       edits.push(Edit { span, text: filled })
     }
   }
@@ -40,7 +42,7 @@ fn quoted_texts(text: [u8]) -> List<Span> {
 }
 
 // Returns none if the text is left alone.
-fn quoted(text: [u8]) -> List<u8>? {
+fn quoted(text: [u8], known: Table) -> List<u8>? {
   if text.has(tokens.escape) { return none }
 
   clause = try clauses.read(text)
@@ -54,11 +56,11 @@ fn quoted(text: [u8]) -> List<u8>? {
   if size > max_growth * text.size { return none }
 
   listed = staying.filter_map(entry => {
-    left = with_values(entry.left, clause, chosen)
+    left = filled_part(entry.left, clause, chosen, known)
     if left == entry.value { none } else { entry.written(left) }
   })
 
-  clauses.written(with_values(clause.signature, clause, chosen), listed)
+  clauses.written(filled_part(clause.signature, clause, chosen, known), listed)
 }
 
 // A use of a name that's filled in, and the value of that name.
@@ -79,14 +81,31 @@ fn Use.gap(self) -> [u8] {
   if @needs_space { " " } else { "" }
 }
 
+fn Use.growth(self) -> Int { @value.size + @gap().size - @span.size() }
+
 fn growth(text: [u8], clause: Clause, chosen: Chosen) -> Int {
-  uses_in(text, clause, chosen).sum(use => use.value.size + use.gap().size - use.span.size())
+  uses_in(text, clause, chosen).sum(use => use.growth())
 }
 
-fn with_values(text: [u8], clause: Clause, chosen: Chosen) -> List<u8> {
-  edits = uses_in(text, clause, chosen)
-    .map(use => Edit { span: use.span, text: concat([use.value, use.gap()]) })
-  apply(text, edits)
+// Fills a signature or a LEFT, and removes the defaults of the names that this changes.
+fn filled_part(text: [u8], clause: Clause, chosen: Chosen, known: Table) -> List<u8> {
+  found = uses_in(text, clause, chosen)
+  changed.without_defaults(with_values(text, found), spans_once_filled(found), known)
+}
+
+fn with_values(text: [u8], found: [Use]) -> List<u8> {
+  apply(text, found.map(use => Edit { span: use.span, text: concat([use.value, use.gap()]) }))
+}
+
+fn spans_once_filled(found: [Use]) -> List<Span> {
+  var spans = List<Span>(), shift = 0
+  for use in found {
+    start = use.span.start + shift
+    spans.push(Span { start, end: start + use.value.size })
+    shift += use.growth()
+  }
+
+  spans
 }
 
 // The edits are in order, and don't overlap.

@@ -36,7 +36,7 @@ fn each_whole_line(edit input: io.Reader, handle: fn([u8]) fails io.Error) {
 }
 
 fn rewritten(error: [u8], known: Table, fills: Bool) -> List<u8> {
-  if fills { shorten.error(fill.error(error), known) } else { shorten.error(error, known) }
+  if fills { shorten.error(fill.error(error, known), known) } else { shorten.error(error, known) }
 }
 
 fn filter(take input: io.Reader, known: Table, fills: Bool) {

@@ -127,21 +127,38 @@ pub fn without_defaults(parsed: Message, known: Table) -> Shorter? {
 
   if known.is_empty() or has_colored_name(parsed) { return none }
 
-  removed = defaults_in(parsed, known)
+  granted = granted_shapes(parsed.tree, known)
+  without_defaults_of(
+    parsed.tree,
+    parsed.names(),
+    known,
+    id => granted.has(parsed.tree.nodes[id].shape),
+  )
+}
+
+// The same, for just the names at or below `roots` that `is_picked` returns true for. It's up to
+// the caller to keep different types apart.
+pub fn without_defaults_of(
+  tree: Tree,
+  roots: [Id],
+  known: Table,
+  is_picked: fn(Id) -> Bool,
+) -> Shorter? {
+  claim if result is some(shorter) { shorter.only_lacks_defaults(tree, known) }
+
+  removed = defaults_in(tree, roots, known, is_picked)
   if removed.is_empty() { return none }
-  Shorter { text: cut_out(parsed.tree.text, removed), removed }
+  Shorter { text: cut_out(tree.text, removed), removed }
 }
 
 // Finds the arguments to remove, in order.
-fn defaults_in(parsed: Message, known: Table) -> List<Span> {
-  claim every span in result { holds_defaults(parsed.tree, known, span) }
+fn defaults_in(tree: Tree, roots: [Id], known: Table, is_picked: fn(Id) -> Bool) -> List<Span> {
+  claim every span in result { holds_defaults(tree, known, span) }
 
-  tree = parsed.tree
-  granted = granted_shapes(tree, known)
-  var found = List<Span>(), waiting = parsed.names()
+  var found = List<Span>(), waiting = copy roots
   while waiting.pop() is some(id) {
     arguments = tree.nodes[id].children
-    may_shorten = granted.has(tree.nodes[id].shape) and not is_member(tree, id)
+    may_shorten = is_picked(id) and not is_member(tree, id)
     count = if may_shorten { known.needed_count(tree, id) } else { arguments.size }
     if count < arguments.size { found.push(arguments_after(tree, id, count)) }
     waiting.extend(arguments[..count])

@@ -24,6 +24,8 @@ pub fn error(text: [u8], known: Table) -> List<u8> {
   apply(text, edits)
 }
 
+pub fn would_change(text: [u8]) -> Bool { error(text, Table.new()) != text }
+
 // Finds the quoted texts that may be filled, which are those where a type may be shortened.
 fn quoted_texts(text: [u8]) -> List<Span> {
   var found = List<Span>()

@@ -38,3 +38,8 @@ test "the limit on other text doesn't part an error from its context" with scena
   expect filtered(text + context.replace("NAME", widget) + warning(widget))
     == text + "let $1 = {widget}\n" + context.replace("NAME", "$1") + warning("$1")
 }
+
+test "source code in the 1,000th line isn't filled, though it has no type in it" with scenarios {
+  log = "{warning("x")}{ok(999)}  puts(\"‘f(T) [with T = int]’\");\n  ^\n"
+  expect filtered(log, options: "--fill") == log
+}

@@ -41,7 +41,7 @@ fn rewritten(error: [u8], known: Table, fills: Bool) -> List<u8> {
 
 fn filter(take input: io.Reader, known: Table, fills: Bool) {
   io.with_stdout(print => {
-    var errors = Splitter.new()
+    var errors = Splitter.new(fills)
     each_whole_line(edit input, line => {
       for finished in errors.push(line) {
         if not finished.is_empty() { print(rewritten(finished, known, fills)) }

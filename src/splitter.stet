@@ -1,5 +1,6 @@
 // Divides a log into errors as its lines arrive. An error runs from its lead-in or headline to the
 // start of the next one, until the build has plainly moved on, or until it reaches the limit.
+import ./fill
 import ./lines { Role }
 import ./message
 import ./stamps
@@ -8,6 +9,7 @@ import ./stamps
 const max_lines = 1000
 
 pub type Splitter {
+  fills: Bool,  // whether the errors will be filled
   held: List<u8> = [],
   undecided: List<u8> = [],  // the last line, if only the next can show whether it's source code
   undecided_role: Role = :detail,  // what that line is if it isn't
@@ -17,7 +19,7 @@ pub type Splitter {
   trailing_lines: Size = 0,  // how many have come since the last headline, lead-in or note
 }
 
-pub fn Splitter.new() -> Splitter { Splitter {} }
+pub fn Splitter.new(fills: Bool = false) -> Splitter { Splitter { fills } }
 
 // Takes a line with its line break, and returns the errors that it completes. Either may be empty.
 pub fn Splitter.push(edit self, line: [u8]) -> [List<u8>; 2] {
@@ -52,8 +54,9 @@ fn Splitter.depends_on_next(self, line: [u8], role: Role) -> Bool {
     :lead_in => true
     :headline => not lines.starts_with_location(stamps.strip(line))
     :note if @outside_lines is none => not lines.starts_with_location(stamps.strip(line))
-    // Cut off from its underline, source code would be shortened.
-    _ => @counted_lines() == max_lines - 1 and not message.read(line).names().is_empty()
+    // Cut off from its underline, source code would be shortened or filled.
+    _ => @counted_lines() == max_lines - 1
+      and (not message.read(line).names().is_empty() or (@fills and fill.would_change(line)))
   }
 }
 

@@ -138,3 +138,7 @@ test "any kind of line may come just before the limit, at it or after it" {
   after = Stretch { first: each(Kind.all), filler: :named, length: :over }
   expect_within_limit(before.kinds() + after.kinds(), stamp: "")
 }
+
+test "a 1,000th line doesn't wait for a clause's sake if nothing is to be filled" {
+  splits_into(["a.c:1: error: x\n{"ok\n".repeat(999)}‘f(T) [with T = int]’\n", "^\n"])
+}

@@ -1,27 +1,30 @@
 // Finds the texts that a line quotes by `‘…’` or `'…'`.
 import ./tokens { Span }
 
-type Quote = closed | curly(start: Size) | straight(start: Size)
-
 const octal_digits = ascii_set("01234567")
 
 // Returns them in order, without their quotation marks. A mark that's never closed is passed over.
 pub fn in_line(line: [u8]) -> List<Span> {
-  var found = List<Span>(), quote = Quote.closed, previous = tokens.Kind.space, at = 0
+  var found = List<Span>(), previous = tokens.Kind.space, at = 0
+  var curly: Size? = none, straight: Size? = none  // where a text starts that isn't closed yet
   while at < line.size {
     token = character_at(line, at) else tokens.token_at(line, at, in_type: false)
     mark = line[at..token.end]
     if mark == "‘".bytes {
-      quote = :curly(token.end)
-    } else if mark == "’".bytes and quote is :curly(start) {
+      curly = token.end
+      straight = none
+    } else if mark == "’".bytes and curly is some(start) {
+      // Straight quotes in there are part of the text.
+      found.truncate(found.partition_point(span => span.start < start))
       found.push(Span { start, end: at })
-      quote = :closed
-    } else if mark == "'".bytes and quote is not :curly(_) {
-      if quote is :straight(start) and previous is not :space {
+      curly = none
+      straight = none
+    } else if mark == "'".bytes {
+      if straight is some(start) and previous is not :space {
         found.push(Span { start, end: at })
-        quote = :closed
+        straight = none
       } else if previous is not :word {
-        quote = :straight(token.end)
+        straight = token.end
       }
     }
 

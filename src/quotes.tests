@@ -14,9 +14,6 @@ test quoted {
 test "an apostrophe or a stray mark doesn't hide the text after it" {
   for before in ["can't use", "the users'", "`g()' or", "&'a T or", "‘g() or", "’", "'(' or"] {
     expect quoted("{before} ‘f(T)’") == "f(T)"
-  }
-
-  for before in ["can't use", "the users'", "`g()' or", "&'a T or", "’", "'(' or"] {
     expect quoted("{before} 'f(T)'") == "f(T)"
   }
 

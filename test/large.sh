@@ -4,7 +4,7 @@
 set -eu
 
 repeat() { yes "$2" | head -n "$1" | tr -d '\n'; }
-filter() { timeout 60 "$PROGRAM" --defaults table log > out; }
+filter() { timeout 60 "$PROGRAM" --defaults table "$@" log > out; }
 nested() { repeat 100000 'vector<'; printf '%s' "$1"; repeat 100000 '>'; }
 
 echo 'vector<T, A = Global>' > table
@@ -87,3 +87,34 @@ test "$(grep -cxF 'a.cpp:1:2: error: $1 $1' out)" = 200000
 filter
 test "$(grep -cxF 'let $1 = a_long_template<char>' out)" = 500
 grep -v '^let ' out | sed 's/\$1/a_long_template<char>/' | cmp - log
+
+# A use and a default at the bottom of a very deep name.
+echo "note: ‘f($(nested 'T, A')) [with T = int; A = Global]’" > log
+filter --fill
+echo "note: ‘f($(nested int))’" | cmp - out
+
+# A clause with very many entries, and a line with very many clauses and stray quotation marks.
+names="$(seq -s ', ' -f 'T%.0f' 100000)"
+{
+  echo "note: ‘f($names) [with $(seq 100000 | sed 's/.*/T& = v&; /' | tr -d '\n')U = u]’"
+  repeat 100000 "‘ can't ' or 'f(T) [with T = int]' "; echo
+} > log
+filter --fill
+{
+  echo "note: ‘f($(seq -s ', ' -f 'v%.0f' 100000)) [with U = u]’"
+  repeat 100000 "‘ can't ' or 'f(int)' "; echo
+} | cmp - out
+
+# Very many entries that each stay because the next does, and a text that would grow to 10 GB.
+chain="$(seq 2 100000 | awk '{ printf "; T%d T%d = &x", $1 - 1, $1 }')"
+{
+  echo "note: ‘f($names&) [with T1 = int*$chain]’"
+  echo "note: ‘f($(repeat 100000 'T, ')T) [with T = $(repeat 100000 x)]’"
+} > log
+filter --fill
+cmp log out
+
+# A long log of errors that are all filled.
+yes 'a.h:1:2: error: ‘vector<T, A>::f() [with T = int; A = Global]’' | head -n 200000 > log
+filter --fill
+test "$(grep -cxF 'a.h:1:2: error: ‘vector<int>::f()’' out)" = 200000

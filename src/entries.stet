@@ -7,7 +7,25 @@ import ./tokens { Span }
 // The names that are filled in, each with the position of its entry.
 pub type Chosen = Map<List<u8>, Size>
 
+// Says whether the entry at `own` has this name, and no other does.
+spec fn is_only(entries: [Entry], name: [u8], own: Size) -> Bool {
+  own < entries.size and every index, entry in entries {
+    (entry.name is some(other) and other == name) == (index == own)
+  }
+}
+
+pub spec fn is_unmixed(chosen: Chosen, clause: Clause) -> Bool {
+  every name, own in chosen { is_only(clause.entries, name, own) }
+}
+
 pub fn to_fill(clause: Clause) -> Chosen {
+  claim is_unmixed(result, clause)
+
+  // An entry only goes if its value will be seen in the signature.
+  claim if words_of(clause.signature) returns used {
+    every name, _ in result { used.has(name) }
+  }
+
   var chosen = candidates(clause)
   needs_whole = clause.entries.map(entry => must_stand_whole(entry.value))
 
@@ -32,29 +50,58 @@ pub fn to_fill(clause: Clause) -> Chosen {
 pub fn staying(clause: Clause, chosen: Chosen) -> List<Entry> {
   from clause
 
+  claim every entry in clause.entries {
+    result.has(entry) != (entry.name is some(name) and chosen.has(name))
+  }
+
   clause.entries.filter(entry => not (entry.name is some(name) and chosen.has(name)))
 }
 
 // Finds the entries that can be filled in if each of their uses allows it.
 fn candidates(clause: Clause) -> Chosen {
-  var names = Set<List<u8>>(), repeated = Set<List<u8>>()
-  for entry in clause.entries {
-    name = entry.name else continue
-    if names.has(name) { repeated.add(name) }
-    names.add(name)
+  claim is_unmixed(result, clause)
+  claim if words_of(clause.signature) returns used {
+    every name, _ in result { used.has(name) }
   }
 
+  names = owners(clause.entries)
   used = words_of(clause.signature)
   declared = words_of(template_heads(clause.signature))
   var chosen = Chosen()
-  for index, entry in clause.entries {
-    name = entry.name else continue
-    if repeated.has(name) or not used.has(name) or declared.has(name) { continue }
-    if is_pack(entry.value) or words_of(entry.value).any(word => names.has(word)) { continue }
+  for name, owner in names {
+    invariant is_unmixed(chosen, clause)
+
+    index = owner else continue
+    value = clause.entries[index].value
+    if not used.has(name) or declared.has(name) { continue }
+    if is_pack(value) or words_of(value).any(word => names.has(word)) { continue }
     chosen[name] = index
   }
 
   chosen
+}
+
+// Gives each name the position of its entry, or none if it has several.
+fn owners(entries: [Entry]) -> Map<List<u8>, Size?> {
+  claim every name, owner in result {
+    if owner is some(own) { is_only(entries, name, own) }
+  }
+
+  var found = Map<List<u8>, Size?>()
+  for index, entry in entries {
+    invariant every i in 0..index {
+      if entries[i].name is some(name) { found.has(name) }
+    }
+
+    invariant every name, owner in found {
+      if owner is some(own) { is_only(entries[..index], name, own) }
+    }
+
+    name = entry.name else continue
+    found[name] = if found.has(name) { none } else { index }
+  }
+
+  found
 }
 
 // Finds the words that would be uses if they were names: the whole ones that don't follow `::`.

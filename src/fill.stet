@@ -69,6 +69,28 @@ fn quoted(text: [u8], known: Table) -> List<u8>? {
 type Use { span: Span, value: [u8], needs_space: Bool }
 
 fn uses_in(text: [u8], clause: Clause, chosen: Chosen) -> List<Use> {
+  proved require entries.is_unmixed(chosen, clause)
+
+  // Only a chosen name is replaced, and by the value that the clause gives that very name.
+  claim every use in result {
+    use.span.end <= text.size
+      and chosen.has(text[use.span.start..use.span.end])
+      and every entry in clause.entries {
+        if entry.name is some(name) and name == text[use.span.start..use.span.end] {
+          use.value == entry.value
+        }
+      }
+  }
+
+  // None of its uses is left out.
+  claim if entries.words(text) returns words {
+    every word in words {
+      if word.end <= text.size and chosen.has(text[word.start..word.end]) {
+        any use in result { use.span == word }
+      }
+    }
+  }
+
   var found = List<Use>()
   for span in entries.words(text) {
     index = chosen.get(text[span.start..span.end]) else continue
@@ -86,11 +108,15 @@ fn Use.gap(self) -> [u8] {
 fn Use.growth(self) -> Int { @value.size + @gap().size - @span.size() }
 
 fn growth(text: [u8], clause: Clause, chosen: Chosen) -> Int {
+  proved require entries.is_unmixed(chosen, clause)
+
   uses_in(text, clause, chosen).sum(use => use.growth())
 }
 
 // Fills a signature or a LEFT, and removes the defaults of the names that this changes.
 fn filled_part(text: [u8], clause: Clause, chosen: Chosen, known: Table) -> List<u8> {
+  proved require entries.is_unmixed(chosen, clause)
+
   found = uses_in(text, clause, chosen)
   changed.without_defaults(with_values(text, found), spans_once_filled(found), known)
 }
@@ -110,10 +136,23 @@ fn spans_once_filled(found: [Use]) -> List<Span> {
   spans
 }
 
+spec fn with_edits(text: [u8], edits: [Edit]) -> [u8] {
+  last = edits.last() else return text
+  if last.span.end > text.size { return text }
+  with_edits(text[..last.span.start], edits[..edits.size - 1]) + last.text + text[last.span.end..]
+}
+
 // The edits are in order, and don't overlap.
 fn apply(text: [u8], edits: [Edit]) -> List<u8> {
+  // No other byte is lost, repeated or moved.
+  claim result == with_edits(text, edits)
+
   var edited = List<u8>(), at = 0
-  for change in edits {
+  for index, change in edits {
+    invariant every end in at..=text.size {
+      with_edits(text[..end], edits[..index]) == edited + text[at..end]
+    }
+
     edited.extend(text[at..change.span.start])
     edited.extend(change.text)
     at = change.span.end

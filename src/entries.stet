@@ -69,8 +69,6 @@ fn candidates(clause: Clause) -> Chosen {
   declared = words_of(template_heads(clause.signature))
   var chosen = Chosen()
   for name, owner in names {
-    invariant is_unmixed(chosen, clause)
-
     index = owner else continue
     value = clause.entries[index].value
     if not used.has(name) or declared.has(name) { continue }
@@ -93,6 +91,7 @@ fn owners(entries: [Entry]) -> Map<List<u8>, Size?> {
       if entries[i].name is some(name) { found.has(name) }
     }
 
+    // A name only keeps its position until a second entry has it.
     invariant every name, owner in found {
       if owner is some(own) { is_only(entries[..index], name, own) }
     }

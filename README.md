@@ -29,6 +29,35 @@ can't read or output that it can't write. To keep a build's own exit code, use y
 
 It does more with the compiler's colors off.
 
+## Filling in GCC's `[with …]` clauses
+GCC prints a signature with its parameters' names, and gives their values afterwards. `--fill`, or
+`-f`, puts the values in. Along with `--defaults tables/cpp.txt`, it turns this
+
+    ‘void std::vector<_Tp, _Alloc>::push_back(const value_type&) [with _Tp = Pkg; _Alloc = std::allocator<Pkg>; value_type = Pkg]’
+
+into this:
+
+    ‘void std::vector<Pkg>::push_back(const Pkg&)’
+
+A use of a name is that whole word, unless it follows `::`. **Filling goes by spelling, so a real
+type with a parameter's name is replaced too.** An entry stays, with all its uses, if:
+
+- It has no name, as in `bool <anonymous> = true`, another has the same name, or the signature
+  doesn't use it.
+- It has a use in a `template<…>` that starts the signature, in another `[with …]`, or in a file name
+  that has a line number.
+- Its value is a pack, such as `{int, char}`, or uses a name in the clause.
+- Its value has `*`, `&`, `(`, `[`, `const` or `volatile` outside its angle brackets, and some use
+  isn't a whole argument or parameter. With `T = int*`, `const T&` doesn't mean `const int*&`.
+
+The left side of an entry that stays is filled too. A bracketed name that filling changed loses its
+defaults, even if the error has its short spelling, and an entry whose sides are then the same goes.
+The error is then shortened and compared as if the compiler had written it that way.
+
+A clause only counts at the very end of a text in `‘…’` or `'…'`, outside source excerpts and progress
+lines. A text isn't filled if it has a color code, a malformed entry or unbalanced brackets, or if it
+would get over ten times as long. The sign in `(N > 3)` counts as a bracket.
+
 ## Stamped logs
 A line may have one of these stamps at its very start, followed by one space or the line's end:
 
@@ -48,7 +77,7 @@ line, or `note:` or `help:` line. The 1,000th line still belongs to it, and what
 like the start of a new log. Text outside any error is likewise taken 1,000 lines at a time at most.
 
 There's one exception. If the 1,000th line may be source code, typetrim waits for the next. If that
-one underlines it, they're printed together, so that the code isn't shortened.
+one underlines it, they're printed together, so that the code isn't shortened or filled.
 
 ## Which types are compared
 Comparisons are found by their wording. One that typetrim doesn't know may be missed, or paired
@@ -85,7 +114,8 @@ The name has to be spelled as the compiler spells it. If compilers write a defau
 give the name a line for each. Spacing doesn't matter, and nor do `class` and `struct`.
 
 ## What's proved, and what's tested
-The proofs and the check are about one error at a time, and about bytes, color codes included.
+The proofs and the check are about one error at a time, and about bytes, color codes included. With
+`--fill`, "the error" is the filled one, whose changed names have already lost their defaults.
 
 Proved:
 - An error's output starts with one `let` line for each alias, numbered from 1. No text gets two
@@ -103,6 +133,10 @@ Proved:
   that's then cut.
 - Dividing the log into errors loses, repeats and moves no byte. Where it divides, and reading and
   writing the log, are only tested.
+- A name is only picked for filling if just one entry has it, and it's among the signature's words.
+  Each use that's found of such a name is given that entry's value, no other word is given one, and
+  just the other entries are listed as staying. Finding the words and entries, picking every name
+  that can go, and writing the filled text are only tested.
 
 Checked on every error that loses an argument:
 - Different types never shorten to the same text. The cut text is parsed again, and unless names
@@ -122,7 +156,9 @@ Only tested, with examples, generated types and jumbled text:
 - A `differs` line is about the same position on both sides, even in a tuple or a function's type,
   and never about a part that the compiler left out.
 - In the wordings listed above, and with an aka, nothing but the two types is compared.
-- The built program handles names 100,000 levels deep, a log of 200,000 errors, and 500,000 lines of
-  test output.
+- Filling follows the rules above, changes only signatures and their clauses, and loses or moves no
+  line.
+- The built program handles names 100,000 levels deep, a clause of 100,000 entries, a log of 200,000
+  errors, and 500,000 lines of test output.
 
 The wordings of Clang, MSVC and TypeScript were only tried on hand-written samples.

@@ -1,17 +1,7 @@
 # Notes
 
 ## Open questions
-All of these are about `--fill`.
-- **Is the sign in `(N > 3)` or `'>'` a bracket?** Taken as yes, since the ticket only excepts
-  operators' names and `->`. So `enable_if_t<(N > 3), T>` is unbalanced, and its text isn't filled.
-- **Is a name filled inside a file name, or inside another `[with …]` in the signature?** Taken as
-  no, since rule 4 keeps the first, and the ticket leaves the second alone. The entry stays, with
-  all its uses. A file name is known there by a dot and a line number, as in `src/T/a.cpp:3`.
-- **Is the `T` in the literal `'T'` a use?** Taken as yes, since filling goes by spelling.
-- **May two filled names lose different defaults, and so become the same text?** Taken as yes. It
-  takes two lines of a table for one name, and each is then one type with the short spelling.
-- **When is "ten times as long" measured?** Taken as before any defaults or same-sided entries go,
-  in bytes between the quotation marks. A clause with no entries left counts as nothing.
+None.
 
 ## Rules that must always hold
 1. Two different types never shorten to the same text within one error.
@@ -105,3 +95,13 @@ All of these are about `--fill`.
 - If a signature starts with several `template<…>` in a row, a use in any of them keeps its entry.
 - A `'` straight after a word opens no quoted text, and a character such as `'a'` doesn't end one.
 - Of the labels on a line under an excerpt, only the last is filled, as only the last is shortened.
+- For filling, the sign in `(N > 3)` or `'>'` is a bracket. So `enable_if_t<(N > 3), T>` is
+  unbalanced, and its text isn't filled.
+- A name isn't filled inside a file name, or inside another `[with …]` in the signature. Its entry
+  stays, with all its uses. A file name is known there by a dot and a line number, as in
+  `src/T/a.cpp:3`.
+- The `T` in the literal `'T'` is a use, since filling goes by spelling.
+- Two filled names may lose different defaults, and so become the same text. It takes two lines of a
+  table for one name, and each is then one type with the short spelling.
+- "Ten times as long" is measured before any defaults or same-sided entries go, in bytes between the
+  quotation marks. A clause with no entries left counts as nothing.

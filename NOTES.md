@@ -1,7 +1,19 @@
 # Notes
 
 ## Open questions
-None.
+All of these are about `--strip`.
+- **What if stripping would give two types the same text?** Rule 1 outranks the ticket, so both keep
+  their whole prefixes throughout that error, as `std::__cxx11::list<int>` and `std::list<int>` do.
+  Its other names are stripped. That also holds where a compiler spells one type in two ways, as GCC
+  does with `vector<int>` and `std::vector<int>`.
+- **Do `a::Box<int>` and `b::Box<long>` clash?** Taken as no, since they still differ as `Box<int>`
+  and `Box<long>`. A `differs` line then names only `int vs long`.
+- **Which text outside bracketed names is a type that a stripped name could clash with?** Taken as
+  any qualified name in `‘…’` or `'…'`. In a line with no such quotes, as from javac, Go or rustc,
+  it's any but a single word of small letters. So `Box<app::Key>` stays beside `‘Key’`.
+- **Is `app.cpp` in `Box<(lambda at app.cpp:3:5)>` stripped by `app.`?** Taken as no, by rule 4. A
+  file name is known there by any two of a dot, a slash and a line number. So Go's
+  `example.com/model.User` stays too, while a bare `app.cpp` passes for a type.
 
 ## Rules that must always hold
 1. Two different types never shorten to the same text within one error.
@@ -22,13 +34,16 @@ None.
     all its uses, or has its own value at every use.
 11. With `--fill`, only signatures and their clauses are filled, no line is lost or moved, and every
     other rule holds for the filled error. Without it, nothing is filled.
+12. Stripping removes nothing but prefixes that were given, each from the start of a qualified name.
+    Without `--strip`, nothing is stripped.
+13. The order in which the prefixes are given doesn't matter.
 
 ## Other rules
 - Names that differ in more than spacing are different types, even `vector<int>` and
   `vector<int, allocator<int>>`. If one error has both, the longer one keeps its arguments, unless
   filling changed it.
-- Defaults are removed first. An alias expands, byte for byte, to the text that was left. With no
-  table, that's the compiler's own text.
+- Defaults are removed first, and then prefixes. An alias expands, byte for byte, to the text that
+  was left. With no options, that's the compiler's own text.
 - There's no built-in table. Nothing is removed without `--defaults`.
 - An error or a warning runs from its context lines ("In function…") or its headline to the start of
   the next one, and includes its notes. Aliases are numbered from 1 in each.
@@ -53,9 +68,11 @@ None.
 - If an error already has text like `$1`, its aliases take more dollar signs, as in `$$1`.
 - Only trailing defaults are removed. `const K` in a table doesn't match if K is a pointer, a
   reference or a function. A name that follows `::` or `.`, as in `A<B>::vector<…>`, isn't looked up.
-- If two different names could shorten to the same text, the first gets it and the other stays whole.
+- If two different names could lose defaults and become the same text, the first gets it and the
+  other stays whole.
 - A name that isn't shortened still counts as one of its error's types, unless it's in source code
-  or a progress line. An error keeps all its defaults if cutting them would change how it parses.
+  or a progress line. An error keeps all its defaults if cutting them would change how it parses,
+  and likewise all its prefixes.
 - A comparison is recognized by English words, such as "expected … found" or "convert … to".
 - If a line has more than one of the wordings that README.md lists, only the first counts.
 - The fields of TypeScript objects are paired by position, and not by name.
@@ -105,3 +122,9 @@ None.
   table for one name, and each is then one type with the short spelling.
 - "Ten times as long" is measured before any defaults or same-sided entries go, in bytes between the
   quotation marks. A clause with no entries left counts as nothing.
+- The word after a prefix may have `$` or letters that aren't ASCII, but can't start with a digit.
+- A qualified name may start after `...`, as in Go's `func(...model.User)`.
+- A string in double quotes keeps its prefixes anywhere in `‘…’` or `'…'`, even outside brackets.
+- `a::X[]` and `a::X[3]` count as uses of the type `a::X`, so they clash with `b::X`.
+- In an error that has a name with a color code inside, `a::Box<…>` and `b::Box<…>` clash whatever
+  their arguments are.

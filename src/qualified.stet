@@ -1,0 +1,88 @@
+// Finds the qualified names in a line, such as `std::byte`, `java.util.Map` or just `Key`. What's
+// in a string or a file name isn't one, and nor is what follows `::` or a dot.
+import ./apart
+import ./tokens { Kind, Span }
+
+type Token { kind: Kind, span: Span }
+
+// `bracketed` are the line's outermost names, and `quoted` are its quoted texts, both in order.
+pub fn in_line(line: [u8], bracketed: [Span], quoted: [Span]) -> List<Span> {
+  found = tokens_of(line, bracketed, quoted)
+  files = file_names(line, found)
+  var names = List<Span>()
+  for index, token in found {
+    if token.kind is not :word or line[token.span.start].is_digit() { continue }
+    if continues_name(line, found[..index], token) or apart.starts_in(token.span, files) {
+      continue
+    }
+
+    var last = index
+    while last + 2 < found.size
+        and found[last + 1].kind is :joiner
+        and found[last + 2].kind is :word {
+      last += 2
+    }
+
+    names.push(Span { start: token.span.start, end: found[last].span.end })
+  }
+
+  names
+}
+
+// A string is one token, and a color code is none.
+fn tokens_of(line: [u8], bracketed: [Span], quoted: [Span]) -> List<Token> {
+  var found = List<Token>(), at = 0
+  while at < line.size {
+    type_end = end_around(bracketed, at) else end_around(quoted, at)
+    var token = tokens.token_at(line[..type_end else line.size], at, in_type: type_end is not none)
+
+    // The parser doesn't know the strings in `L"…"` and `'"…" | B'`.
+    if line[at] == '"'
+        and type_end is some(end)
+        and tokens.literal_size(line[at..end]) is some(size) {
+      token = tokens.Token { kind: :other, end: at + size }
+    }
+
+    if line[at] != tokens.escape {
+      found.push(Token { kind: token.kind, span: Span { start: at, end: token.end } })
+    }
+
+    at = token.end
+  }
+
+  found
+}
+
+// Returns the end of the span that `at` is in.
+fn end_around(spans: [Span], at: Size) -> Size? {
+  span = try spans.get(spans.partition_point(each => each.end <= at))
+  if span.start <= at { span.end } else { none }
+}
+
+fn continues_name(line: [u8], before: [Token], word: Token) -> Bool {
+  previous = before.last() else return false
+  match previous.kind {
+    :joiner => not line[..previous.span.end].ends_with("..")  // Go has `func(...model.User)`.
+    :word => previous.span.end < word.span.start              // A color code splits one word.
+    _ => false
+  }
+}
+
+fn file_names(line: [u8], found: [Token]) -> List<Span> {
+  runs = found.split_where(token => {
+    token.kind is not :word | :joiner and line[token.span.start] is not '/' | '\\' | '-' | '+' | '@'
+  })
+
+  runs.filter_map(run => {
+    span = Span { start: (try run.first()).span.start, end: (try run.last()).span.end }
+    if is_file_name(line, span) { span } else { none }
+  })
+}
+
+// One sign isn't enough, as `model.User`, `std::num/2` and `std::byte(1)` show.
+fn is_file_name(line: [u8], span: Span) -> Bool {
+  text = line[span.start..span.end]
+  has_line_number = line[span.end..] is [':' | '(', '0'..='9', ..]
+  signs = [text.has('.'), text.has('/') or text.has('\\'), has_line_number]
+  signs.count(is_there => is_there) >= 2
+}

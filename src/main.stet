@@ -1,10 +1,11 @@
-// typetrim [--defaults TABLE]... [--fill] [FILE]
+// typetrim [--defaults TABLE]... [--fill] [--strip PREFIX]... [FILE]
 //
 // Copies a build log to standard output, an error at a time, with its type names shortened.
 import cli
 import io
 import ./defaults { Table }
 import ./fill
+import ./prefixes
 import ./shorten
 import ./splitter { Splitter }
 
@@ -12,11 +13,15 @@ import ./splitter { Splitter }
 data Options {
   defaults: List<cli.File>,  // remove the default arguments that TABLE lists
   fill: Bool,                // put the values of GCC's [with ...] clauses into their signatures
+  strip: List<Text>,         // remove PREFIX, such as std:: or java.util., from bracketed names
   file: cli.FileOrDash?,     // the build log, or standard input if there's none
 }
 
 Options is cli.Cli {
-  defaults as "-d --defaults TABLE", fill as "-f --fill", file as "FILE"
+  defaults as "-d --defaults TABLE",
+  fill as "-f --fill",
+  strip as "-s --strip PREFIX",
+  file as "FILE"
 }
 
 // A Reader's own lines would lose their endings, which have to come out as they went in.
@@ -35,25 +40,34 @@ fn each_whole_line(edit input: io.Reader, handle: fn([u8]) fails io.Error) {
   if not line.is_empty() { handle(line) }
 }
 
-fn rewritten(error: [u8], known: Table, fills: Bool) -> List<u8> {
-  if fills { shorten.error(fill.error(error, known), known) } else { shorten.error(error, known) }
+fn rewritten(error: [u8], known: Table, options: Options) -> List<u8> {
+  if options.fill {
+    shorten.error(fill.error(error, known), known, options.strip)
+  } else {
+    shorten.error(error, known, options.strip)
+  }
 }
 
-fn filter(take input: io.Reader, known: Table, fills: Bool) {
+fn filter(take input: io.Reader, known: Table, options: Options) {
   io.with_stdout(print => {
-    var errors = Splitter.new(fills)
+    var errors = Splitter.new(options.fill)
     each_whole_line(edit input, line => {
       for finished in errors.push(line) {
-        if not finished.is_empty() { print(rewritten(finished, known, fills)) }
+        if not finished.is_empty() { print(rewritten(finished, known, options)) }
       }
     })
 
-    for finished in errors.finish() { print(rewritten(finished, known, fills)) }
+    for finished in errors.finish() { print(rewritten(finished, known, options)) }
   })
 }
 
 fn main() -> u8 {
   options = cli.read<Options>("typetrim") catch e { return cli.report(e) }
+  if options.strip.first_where(prefix => not prefixes.is_valid(prefix)) is some(wrong) {
+    return cli.report(
+      cli.invalid("typetrim", "--strip takes a prefix such as std:: or java.util., not {wrong}")
+    )
+  }
 
   var known = Table.new()
   for file in options.defaults {
@@ -63,7 +77,7 @@ fn main() -> u8 {
     }
   }
 
-  filter(io.reader_or_stdin(options.file?.path()), known, options.fill) catch e {
+  filter(io.reader_or_stdin(options.file?.path()), known, options) catch e {
     return io.report(2, "typetrim: {e}")
   }
 

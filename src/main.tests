@@ -74,3 +74,14 @@ test "a missing or bad table exits with 2, before any output" with scenarios {
     }
   })
 }
+
+test "a wrong prefix is shown, and exits with 2 before any output" with scenarios {
+  wrong = each("boost", "::std::", "lib:", "1a.", "größe::")
+  with_tool(() => {
+    ran = run_command(
+      "-s std:: --strip {wrong}",
+      input: "a.cpp:1:2: error: ‘boost::optional<int>’ is private\n",
+    )
+    expect ran.exit_code == 2 and ran.stdout == "" and ran.stderr.contains(wrong)
+  })
+}

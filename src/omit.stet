@@ -106,7 +106,7 @@ spec fn holds_defaults(tree: Tree, known: Table, span: Span) -> Bool {
 }
 
 // The text around some spans, which are in order.
-spec fn around(text: [u8], spans: [Span]) -> [u8] {
+pub spec fn around(text: [u8], spans: [Span]) -> [u8] {
   last = spans.last() else return text
   if last.end > text.size { return text }
   around(text[..last.start], spans[..spans.size - 1]) + text[last.end..]
@@ -168,7 +168,7 @@ fn defaults_in(tree: Tree, roots: [Id], known: Table, is_picked: fn(Id) -> Bool)
   found
 }
 
-fn cut_out(text: [u8], spans: [Span]) -> List<u8> {
+pub fn cut_out(text: [u8], spans: [Span]) -> List<u8> {
   claim result == around(text, spans)
 
   var kept = List<u8>(), at = 0

@@ -2,10 +2,10 @@
 import ./defaults { Table }
 import ./shorten
 
-pub fn shortened(text: Str, table_text: Str = "") -> Text {
+pub fn shortened(text: Str, table_text: Str = "", given: [Text] = []) -> Text {
   var known = Table.new()
   known.add_lines(table_text)
-  shorten.error(text, known).into_text() else panic("the output of text is text")
+  shorten.error(text, known, given).into_text() else panic("the output of text is text")
 }
 
 // Undoes the aliases, and drops the lines that were added. It fails the test if an alias is defined

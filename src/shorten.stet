@@ -8,6 +8,7 @@ import ./defaults { Table }
 import ./message { Message }
 import ./notation
 import ./omit
+import ./strip
 import ./tokens { Span }
 import ./tree { Id, Tree }
 
@@ -45,12 +46,19 @@ spec fn is_printing_of(output: [u8], source: [u8]) -> Bool {
   }
 }
 
-pub fn error(text: [u8], known: Table) -> List<u8> {
-  claim if known.is_empty() { is_printing_of(result, text) }
+// The same, for `source` as it is, or once it has lost some prefixes.
+spec fn is_stripped_printing_of(output: [u8], source: [u8], given: [Text]) -> Bool {
+  is_printing_of(output, source) or any shorter: omit.Shorter {
+    strip.only_lacks_prefixes(shorter, source, given) and is_printing_of(output, shorter.text)
+  }
+}
+
+pub fn error(text: [u8], known: Table, given: [Text] = []) -> List<u8> {
+  claim if known.is_empty() { is_stripped_printing_of(result, text, given) }
   claim if message.read(text) returns original {
-    is_printing_of(result, text) or any shorter: omit.Shorter {
+    is_stripped_printing_of(result, text, given) or any shorter: omit.Shorter {
       shorter.only_lacks_defaults(original.tree, known)
-        and is_printing_of(result, shorter.text)
+        and is_stripped_printing_of(result, shorter.text, given)
         and if message.read(shorter.text) returns reread {
           apart.holds(original.tree, shorter.removed, reread.tree)
         }
@@ -58,9 +66,21 @@ pub fn error(text: [u8], known: Table) -> List<u8> {
   }
 
   parsed = message.read(text)
-  shorter = omit.without_defaults(parsed, known) else return with_aliases(parsed)
+  shorter = omit.without_defaults(parsed, known) else return stripped(parsed, given)
   reread = message.read(shorter.text)
-  with_aliases(if apart.holds(parsed.tree, shorter.removed, reread.tree) { reread } else { parsed })
+  stripped(
+    if apart.holds(parsed.tree, shorter.removed, reread.tree) { reread } else { parsed },
+    given,
+  )
+}
+
+// Does all that comes after the removal of defaults.
+fn stripped(take parsed: Message, given: [Text]) -> List<u8> {
+  proved require message.covers(parsed.lines, parsed.tree.text.size)
+
+  shorter = strip.without_prefixes(parsed, given) else return with_aliases(parsed)
+  reread = message.read(shorter.text)
+  with_aliases(if apart.holds(parsed.tree, [], reread.tree) { reread } else { parsed })
 }
 
 fn with_aliases(take parsed: Message) -> List<u8> {

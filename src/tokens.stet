@@ -4,6 +4,10 @@ pub data Span { start: Size, end: Size } where start <= end
 
 pub fn Span.size(self) -> Size { @end - @start }
 
+pub fn Span.moved(self, distance: Int) -> Span {
+  Span { start: @start + distance, end: @end + distance }
+}
+
 pub type Kind =
   | word
   | joiner  // `::` or `.`, between the words of a qualified name

@@ -1,0 +1,128 @@
+// Removes the given prefixes from an error's bracketed names, except where two types would end up
+// looking alike. As with defaults, it's enough to keep names apart one level at a time.
+import ./apart
+import ./clashes
+import ./lines
+import ./message { Line, Message }
+import ./omit { Form, Request, Shorter }
+import ./prefixes
+import ./qualified
+import ./quotes
+import ./tokens { Span }
+import ./tree { Id, Tree }
+
+spec fn is_prefix_at(text: [u8], span: Span, given: [Text]) -> Bool {
+  span.end < text.size and any prefix in given { prefix.bytes == text[span.start..span.end] }
+}
+
+// Says whether `shorter` is `text`, less one or more of the given prefixes.
+pub spec fn only_lacks_prefixes(shorter: Shorter, text: [u8], given: [Text]) -> Bool {
+  shorter.text == omit.around(text, shorter.removed)
+    and not shorter.removed.is_empty()
+    and every span in shorter.removed { is_prefix_at(text, span, given) }
+}
+
+// Returns none if there's nothing to strip.
+pub fn without_prefixes(parsed: Message, given: [Text]) -> Shorter? {
+  if given.is_empty() { return none }
+
+  removed = prefixes_in(parsed, given)
+  if removed.is_empty() { return none }
+  Shorter { text: omit.cut_out(parsed.tree.text, removed), removed }
+}
+
+// Finds the prefixes to remove, in order.
+fn prefixes_in(parsed: Message, given: [Text]) -> List<Span> {
+  var spans = List<Span>(), requests = List<Request>()
+  for mention in mentions(parsed) {
+    size = if mention.may_change {
+      prefixes.longest(given, parsed.tree.slice(mention.span))
+    } else {
+      0
+    }
+
+    spans.push(Span { start: mention.span.start, end: mention.span.start + size })
+    short = Form { head: mention.form.head[size..], arguments: mention.form.arguments }
+    requests.push(Request { whole: mention.form, short })
+  }
+
+  contested = clashes.among(requests)
+  var found = List<Span>()
+  for index, span in spans {
+    if span.size() > 0 and not contested.has(requests[index].short) { found.push(span) }
+  }
+
+  found
+}
+
+// A type that an error names. Even if it may not change, no other may come to look like it.
+type Mention { span: Span, form: Form, may_change: Bool }
+
+// Those that may change are in order.
+fn mentions(parsed: Message) -> List<Mention> {
+  tree = parsed.tree
+  var unseen = Map<Size, Id>()  // the bracketed names, by where they start
+  for id, node in tree.nodes {
+    if node.kind is :name { unseen[node.span.start] = id }
+  }
+
+  bracketed = outermost(unseen.map((_, id) => tree.nodes[id].span))
+  changeable = parsed.names().map(id => tree.nodes[id].span)
+  var found = List<Mention>()
+  for span in parsed.lines.flat_map(line => types_in(tree, line, bracketed)) {
+    form = match unseen.swap_remove(span.start) {
+      some(id) => form_of(tree, id)
+      none => Form { head: tree.slice(span), arguments: [] }
+    }
+
+    found.push(Mention { span, form, may_change: apart.starts_in(span, changeable) })
+  }
+
+  // These are members, as in `A<B>::C<D>`, or are in a string or a file name.
+  for _, id in unseen {
+    found.push(Mention { span: tree.nodes[id].head, form: form_of(tree, id), may_change: false })
+  }
+
+  found
+}
+
+fn outermost(spans: [Span]) -> List<Span> {
+  var found = List<Span>()
+  for span in spans.sorted_by(each => each.start) {
+    if found.last() is some(last) and span.end <= last.end { continue }
+    found.push(span)
+  }
+
+  found
+}
+
+// Finds a line's qualified names that are in one of the `bracketed` names, or may be types anyway.
+fn types_in(tree: Tree, line: Line, bracketed: [Span]) -> List<Span> {
+  body = tree.slice(line.body)
+  offset = lines.message_start(body, line.role) else return []
+  quoted = quotes.in_line(body)
+  names = line.names.map(id => tree.nodes[id].span.moved(-line.body.start))
+  qualified.in_line(body, names, quoted).filter_map(name => {
+    span = name.moved(line.body.start)
+    is_type =
+      apart.starts_in(span, bracketed) or (name.start >= offset and may_be_type(body, name, quoted))
+    if is_type { span } else { none }
+  })
+}
+
+// Outside brackets, most words are the compiler's own. javac and Go don't quote their types.
+fn may_be_type(line: [u8], name: Span, quoted: [Span]) -> Bool {
+  if not quoted.is_empty() { return apart.starts_in(name, quoted) }
+  line[name.start..name.end].any(byte => byte is not 'a'..='z')
+}
+
+fn form_of(tree: Tree, name: Id) -> Form {
+  head = tree.head_of(name)
+
+  // In an array, what's in front of the bracket is a type by itself.
+  if head.ends_with("[") and tree.text_of(name)[head.size..].trim_start() is [']' | '0'..='9', ..] {
+    return Form { head: head[..head.size - 1], arguments: [] }
+  }
+
+  Form { head, arguments: tree.nodes[name].children.map(child => tree.nodes[child].shape) }
+}

@@ -57,3 +57,18 @@ fn names_from(edit tree: Tree, line: Span, offset: Size) -> List<Id> {
 fn first_line(text: [u8]) -> [u8] { text[..(text.find('\n') else return text) + 1] }
 
 pub fn Message.names(self) -> List<Id> { @lines.flat_map(line => line.names) }
+
+// The lines without their stamps or color codes. What looks like a stamp behind a color code isn't
+// one, even once that code is gone, so read this without `has_stamps`.
+pub fn Message.plain_text(self) -> List<u8> {
+  @lines.flat_map(line => tokens.without_colors(@tree.slice(line.body)))
+}
+
+// A name with a color code inside isn't parsed, so another could be shortened to look just like it.
+pub fn Message.has_colored_name(self) -> Bool {
+  if tokens.without_colors(@tree.text).size == @tree.text.size { return false }
+
+  text = @plain_text()
+  plain = read(text, has_stamps: false)
+  plain.names().map(id => plain.tree.text_of(id)) != @names().map(id => @tree.text_of(id))
+}

@@ -125,7 +125,7 @@ pub spec fn Shorter.only_lacks_defaults(self, tree: Tree, known: Table) -> Bool 
 pub fn without_defaults(parsed: Message, known: Table) -> Shorter? {
   claim if result is some(shorter) { shorter.only_lacks_defaults(parsed.tree, known) }
 
-  if known.is_empty() or has_colored_name(parsed) { return none }
+  if known.is_empty() or parsed.has_colored_name() { return none }
 
   granted = granted_shapes(parsed.tree, known)
   without_defaults_of(
@@ -183,17 +183,6 @@ pub fn cut_out(text: [u8], spans: [Span]) -> List<u8> {
 
   kept.extend(text[at..])
   kept
-}
-
-// A name with a color code inside isn't parsed, so another could be shortened to look just like it.
-fn has_colored_name(parsed: Message) -> Bool {
-  if tokens.without_colors(parsed.tree.text).size == parsed.tree.text.size { return false }
-
-  // What looks like a stamp behind a color code isn't one, even once that code is gone.
-  plain_text = parsed.lines.flat_map(line => tokens.without_colors(parsed.tree.slice(line.body)))
-  plain = message.read(plain_text, has_stamps: false)
-  plain.names().map(id => plain.tree.text_of(id))
-    != parsed.names().map(id => parsed.tree.text_of(id))
 }
 
 // The `vector` in `Outer<T>::vector<…>` isn't the one that the table means.

@@ -46,6 +46,8 @@ fn prefixes_in(parsed: Message, given: [Text]) -> List<Span> {
     requests.push(Request { whole: mention.form, short })
   }
 
+  if parsed.has_colored_name() { add_colored_names(edit requests, parsed.plain_text()) }
+
   contested = clashes.among(requests)
   var found = List<Span>()
   for index, span in spans {
@@ -53,6 +55,19 @@ fn prefixes_in(parsed: Message, given: [Text]) -> List<Span> {
   }
 
   found
+}
+
+// These names are only found once the colors are gone. That's another tree, whose shapes can't be
+// compared with the error's own, so names are then told apart by their heads alone.
+fn add_colored_names(edit requests: List<Request>, plain_text: [u8]) {
+  for mention in mentions(message.read(plain_text, has_stamps: false)) {
+    requests.push(Request { whole: mention.form, short: mention.form })
+  }
+
+  for edit request in requests {
+    request.whole.arguments.clear()
+    request.short.arguments.clear()
+  }
 }
 
 // A type that an error names. Even if it may not change, no other may come to look like it.

@@ -171,3 +171,14 @@ test "file names, strings, source code, progress lines and broken names keep the
 test "an error keeps its prefixes if cutting them would change how it reads" {
   expect_cuts("a::template<a::X>")
 }
+
+test "a name with a color code inside stays, and no other is stripped to look like it" {
+  marked = each(
+    "‘#@std::@vector<@a::@X>#’",
+    "‘std::vector<int>’ ‘vector<#int#>’ ‘@std::@list<int>’",
+    "@a::@A<a::key> b::B<#key#, b::Y>",
+    "lib::#std::list<@a::@X> my#std::set<int>",
+  )
+
+  expect_cuts(marked.replace("#", "\u{1b}[1m"))
+}

@@ -34,13 +34,9 @@ fn tokens_of(line: [u8], bracketed: [Span], quoted: [Span]) -> List<Token> {
   var found = List<Token>(), at = 0
   while at < line.size {
     type_end = end_around(bracketed, at) else end_around(quoted, at)
-    var token = tokens.token_at(line[..type_end else line.size], at, in_type: type_end is not none)
-
-    // The parser doesn't know the strings in `L"…"` and `'"…" | B'`.
-    if line[at] == '"'
-        and type_end is some(end)
-        and tokens.literal_size(line[at..end]) is some(size) {
-      token = tokens.Token { kind: :other, end: at + size }
+    token = match type_end {
+      some(end) => token_in_type(line[..end], at)
+      none => tokens.token_at(line, at, in_type: false)
     }
 
     if line[at] != tokens.escape {
@@ -51,6 +47,16 @@ fn tokens_of(line: [u8], bracketed: [Span], quoted: [Span]) -> List<Token> {
   }
 
   found
+}
+
+// Unlike the parser, this knows the strings in `L"…"` and `'"…" | B'`. An escaped mark begins none.
+fn token_in_type(text: [u8], at: Size) -> tokens.Token {
+  may_be_string = text[at] == '"' and text[..at].last() != '\\'
+  if may_be_string and tokens.literal_size(text[at..]) is some(size) {
+    return tokens.Token { kind: :other, end: at + size }
+  }
+
+  tokens.token_at(text, at, in_type: true)
 }
 
 // Returns the end of the span that `at` is in.

@@ -118,3 +118,29 @@ cmp log out
 yes 'a.h:1:2: error: ‘vector<T, A>::f() [with T = int; A = Global]’' | head -n 200000 > log
 filter --fill
 test "$(grep -cxF 'a.h:1:2: error: ‘vector<int>::f()’' out)" = 200000
+
+# Prefixes at every level of very deep names, whose last ones have to stay.
+deep() { repeat 100000 'std::vector<'; printf '%s' "$1"; repeat 100000 '>'; }
+echo "error: expected $(deep std::byte), found $(deep app::byte)" > log
+filter -s std:: -s app::
+{
+  echo "error: expected $(nested std::byte), found $(nested app::byte)"
+  echo '  differs in argument 1 of vector: std::byte vs app::byte'
+} | cmp - out
+
+# A very long qualified name and file name, very many strings, and marks that are never closed.
+rest="$(repeat 100000 a.)b, $(repeat 100000 a.b-)c/d$(repeat 100000 ', "a.b"')>"
+marks="$(repeat 100000 '‘"’ ')‘$(repeat 500000 '\"')’"
+printf '%s\n' "a.A<a.$rest $marks" > log
+filter -s a.
+printf '%s\n' "A<$rest $marks" | cmp - out
+
+# Many names that each keep their prefix because the next does.
+{ printf 'A<'; for count in $(seq 500 -1 1); do repeat "$count" a.; printf 'X, '; done; echo 'X>'; } > log
+filter -s a.
+cmp log out
+
+# A long log of errors that are all stripped.
+yes 'a.h:1:2: error: ‘std::list<std::byte>’' | head -n 200000 > log
+filter -s std::
+test "$(grep -cxF 'a.h:1:2: error: ‘list<byte>’' out)" = 200000

@@ -16,6 +16,8 @@ pub fn is_valid(text: [u8]) -> Bool {
 
 // Says whether a qualified name starts with `prefix`, and goes on with a word.
 fn fits(prefix: [u8], name: [u8]) -> Bool {
+  claim if result { prefix.size < name.size and name[..prefix.size] == prefix }
+
   name.strip_prefix(prefix) is some([next, ..])
     and tokens.is_word_byte(next)
     and not next.is_digit()
@@ -23,10 +25,22 @@ fn fits(prefix: [u8], name: [u8]) -> Bool {
 
 // Measures the longest of the prefixes that a qualified name can lose, or returns 0.
 pub fn longest(given: [Text], name: [u8]) -> Size {
+  claim result == 0 or any prefix in given { fits(prefix, name) and prefix.size == result }
+  claim every prefix in given {
+    if fits(prefix, name) { prefix.size <= result }
+  }
+
   var size = 0
   for prefix in given {
     if fits(prefix, name) { size = max(size, prefix.size) }
   }
 
   size
+}
+
+pub proof fn order_does_not_matter(given: [Text], reordered: [Text], name: [u8]) {
+  require every prefix in given { reordered.has(prefix) }
+  require every prefix in reordered { given.has(prefix) }
+
+  claim longest(given, name) == longest(reordered, name)
 }

@@ -54,6 +54,7 @@ spec fn is_stripped_printing_of(output: [u8], source: [u8], given: [Text]) -> Bo
 }
 
 pub fn error(text: [u8], known: Table, given: [Text] = []) -> List<u8> {
+  claim if known.is_empty() and given.is_empty() { is_printing_of(result, text) }
   claim if known.is_empty() { is_stripped_printing_of(result, text, given) }
   claim if message.read(text) returns original {
     is_stripped_printing_of(result, text, given) or any shorter: omit.Shorter {
@@ -77,6 +78,17 @@ pub fn error(text: [u8], known: Table, given: [Text] = []) -> List<u8> {
 // Does all that comes after the removal of defaults.
 fn stripped(take parsed: Message, given: [Text]) -> List<u8> {
   proved require message.covers(parsed.lines, parsed.tree.text.size)
+
+  claim is_stripped_printing_of(result, (old parsed).tree.text, given)
+
+  // Nothing is stripped without the check that different types stay apart.
+  claim is_printing_of(result, (old parsed).tree.text) or any shorter: omit.Shorter {
+    strip.only_lacks_prefixes(shorter, (old parsed).tree.text, given)
+      and is_printing_of(result, shorter.text)
+      and if message.read(shorter.text) returns reread {
+        apart.holds((old parsed).tree, [], reread.tree)
+      }
+  }
 
   shorter = strip.without_prefixes(parsed, given) else return with_aliases(parsed)
   reread = message.read(shorter.text)

@@ -24,6 +24,8 @@ pub spec fn only_lacks_prefixes(shorter: Shorter, text: [u8], given: [Text]) -> 
 
 // Returns none if there's nothing to strip.
 pub fn without_prefixes(parsed: Message, given: [Text]) -> Shorter? {
+  claim if result is some(shorter) { only_lacks_prefixes(shorter, parsed.tree.text, given) }
+
   if given.is_empty() { return none }
 
   removed = prefixes_in(parsed, given)
@@ -33,8 +35,14 @@ pub fn without_prefixes(parsed: Message, given: [Text]) -> Shorter? {
 
 // Finds the prefixes to remove, in order.
 fn prefixes_in(parsed: Message, given: [Text]) -> List<Span> {
+  claim every span in result { is_prefix_at(parsed.tree.text, span, given) }
+
   var spans = List<Span>(), requests = List<Request>()
   for mention in mentions(parsed) {
+    invariant every span in spans {
+      span.size() == 0 or is_prefix_at(parsed.tree.text, span, given)
+    }
+
     size = if mention.may_change {
       prefixes.longest(given, parsed.tree.slice(mention.span))
     } else {

@@ -58,6 +58,31 @@ A clause only counts at the very end of a text in `‘…’` or `'…'`, outsid
 lines. A text isn't filled if it has a color code, a malformed entry or unbalanced brackets, or if it
 would get over ten times as long. The sign in `(N > 3)` counts as a bracket.
 
+## Stripping namespaces
+`--strip PREFIX`, or `-s`, can be given more than once, in any order. `-s std:: -s std::__cxx11::`
+turns this
+
+    ‘std::map<std::__cxx11::basic_string<char>, std::byte>’
+
+into this:
+
+    ‘map<basic_string<char>, byte>’
+
+A prefix is one or more words, each followed by `::` or `.`, as in `java.util.`. Its words are ASCII
+letters, digits and `_`, and don't start with a digit.
+
+Prefixes go from the qualified name in front of a name's brackets, and from each one between them.
+Each loses the longest prefix that it starts with and that a word follows, just once. So `std::`
+doesn't touch `mystd::a`, `lib::std::a`, `::std::a` or `A<B>::std::a`. Strings in double quotes and
+file names stay, and so does all text outside bracketed names, such as `‘std::string’` on its own.
+
+**Two types that would become the same text both keep their prefixes** in that error. With
+`-s a:: -s b::`, `a::Pair<a::Key, b::Key>` becomes `Pair<a::Key, b::Key>`. This goes by spelling, so
+`std::vector<int>` also stays in an error where GCC has written `vector<int>`.
+
+Filling and the removal of defaults come first, so tables keep their full spellings. Aliases and
+`differs` lines are worked out from the shorter text.
+
 ## Stamped logs
 A line may have one of these stamps at its very start, followed by one space or the line's end:
 
@@ -122,8 +147,9 @@ Proved:
   aliases, and a definition uses only those above it. All that looks like an alias in the output is
   one, and expands to exactly what it replaced, even if the error has a `$1` of its own. Choosing
   the pieces, and that each fits on one line, are only tested.
-- With its aliases expanded, the output has all of the error in order, apart from removed arguments.
-  With no table, none are removed. What's added, and that it goes between lines, are only tested.
+- With its aliases expanded, the output has all of the error in order, apart from removed arguments
+  and prefixes. With no table, no argument is removed, and without `--strip`, no prefix is. What's
+  added, and that it goes between lines, are only tested.
 - Only a name's last arguments are ever cut, and only if one line of the table gives them all as its
   defaults, apart from spacing, `class` and `struct`. Reading the table, and finding the names,
   arguments and tokens, are only tested. So are the exceptions for `const K` and for members, and
@@ -137,12 +163,19 @@ Proved:
   Each use that's found of such a name is given that entry's value, no other word is given one, and
   just the other entries are listed as staying. Finding the words and entries, picking every name
   that can go, and writing the filled text are only tested.
+- Each piece that stripping cuts is one of the given prefixes. The one that's picked for a qualified
+  name is the longest that fits, whatever their order. Finding the qualified names, and telling
+  that a word follows the prefix, are only tested.
+- The step that picks which names may lose their prefixes never lets two different ones end up with
+  the same name and arguments, and only refuses one to avoid that. That it's given all of an error's
+  types, and that just the picked ones are cut, is only tested. The check below covers the bracketed
+  ones.
 
-Checked on every error that loses an argument:
-- Different types never shorten to the same text. The cut text is parsed again, and unless names
-  that differed still do, at any depth, the error keeps its defaults. It's proved that this check
-  is never skipped, and that it compares every pair that it's given. That it's given all the names,
-  and told rightly which are alike, is only tested.
+Checked on every error that loses an argument or a prefix:
+- Different types never shorten to the same text. The cut text is parsed again, and unless bracketed
+  names that differed still do, at any depth, the error keeps its defaults. The same is then done
+  for its prefixes. It's proved that neither step skips this check, and that it compares every pair
+  that it's given. That it's given all the names, and told rightly which are alike, is only tested.
 
 Only tested, with examples, generated types and jumbled text:
 - File names, line numbers, source excerpts, progress lines and broken names are printed as they
@@ -158,6 +191,8 @@ Only tested, with examples, generated types and jumbled text:
 - In the wordings listed above, and with an aka, nothing but the two types is compared.
 - Filling follows the rules above, changes only signatures and their clauses, and loses or moves no
   line.
+- Stripping follows the rules above, keeps types without brackets apart too, and gives the same
+  output for any order of the prefixes.
 - The built program handles names 100,000 levels deep, a clause of 100,000 entries, a log of 200,000
   errors, and 500,000 lines of test output.
 

@@ -139,45 +139,44 @@ The name has to be spelled as the compiler spells it. If compilers write a defau
 give the name a line for each. Spacing doesn't matter, and nor do `class` and `struct`.
 
 ## What's proved, and what's tested
-The proofs and the check are about one error at a time, and about bytes, color codes included. With
-`--fill`, "the error" is the filled one, whose changed names have already lost their defaults.
+The proofs and the check are about one error at a time, and about bytes, color codes included.
+Reading the options, the tables and the log, finding the names and arguments in them, and writing the
+output are only tested.
+
+With `--fill`, "the error" means the text after filling. Filling itself removes the defaults of the
+names that it changes, and the rules and the check below don't cover those cuts.
 
 Proved:
 - An error's output starts with one `let` line for each alias, numbered from 1. No text gets two
-  aliases, and a definition uses only those above it. All that looks like an alias in the output is
-  one, and expands to exactly what it replaced, even if the error has a `$1` of its own. Choosing
-  the pieces, and that each fits on one line, are only tested.
+  aliases, and a definition uses only those above it. Each alias expands to exactly what it replaced,
+  and no other text looks like one, even if the error has a `$1` of its own. Choosing the pieces, and
+  that each fits on one line, are only tested.
 - With its aliases expanded, the output has all of the error in order, apart from removed arguments
   and prefixes. With no table, no argument is removed, and without `--strip`, no prefix is. What's
   added, and that it goes between lines, are only tested.
 - Only a name's last arguments are ever cut, and only if one line of the table gives them all as its
-  defaults, apart from spacing, `class` and `struct`. Reading the table, and finding the names,
-  arguments and tokens, are only tested. So are the exceptions for `const K` and for members, and
-  that every default which can go does.
-- The step that picks which names may lose their defaults never lets two different ones end up with
-  the same name and arguments, and only refuses one to avoid that. The check below covers the text
-  that's then cut.
-- Dividing the log into errors loses, repeats and moves no byte. Where it divides, and reading and
-  writing the log, are only tested.
-- A name is only picked for filling if just one entry has it, and it's among the signature's words.
-  Each use that's found of such a name is given that entry's value, no other word is given one, and
-  just the other entries are listed as staying. Finding the words and entries, picking every name
-  that can go, and writing the filled text are only tested.
-- Each piece that stripping cuts is one of the given prefixes. The one that's picked for a qualified
-  name is the longest that fits, whatever their order. Finding the qualified names, and telling
-  that a word follows the prefix, are only tested.
-- The step that picks which names may lose their prefixes never lets two different ones end up with
-  the same name and arguments, and only refuses one to avoid that. That it's given all of an error's
-  types, and that just the picked ones are cut, is only tested. The check below covers the bracketed
-  ones.
+  defaults, apart from spacing, `class` and `struct`. That every default which can go does is only
+  tested, as are NOTES.md's exceptions for `const K` and for `A<B>::vector<…>`.
+- Each piece that stripping cuts is one of the given prefixes. Of those that are found to fit a name,
+  the longest is picked, whatever their order. Finding the ones that fit, and cutting only at the
+  start of a qualified name, are only tested.
+- When names are picked to lose their defaults or their prefixes, no two different ones end up with
+  the same name and arguments, and a name is only passed over to avoid that. That all of an error's
+  types are considered, and that just the picked ones are cut, is only tested.
+- Dividing the log into errors loses, repeats and moves no byte. Where it divides is only tested.
+- A name is only picked for filling if just one entry has it, and the signature uses it. Each use
+  that's found gets that entry's value, and no other word gets one. All the other entries are picked
+  to stay. Finding the uses and entries, picking every name that can go, and writing the filled text
+  are only tested.
 
 Checked on every error that loses an argument or a prefix:
-- Different types never shorten to the same text. The cut text is parsed again, and unless bracketed
-  names that differed still do, at any depth, the error keeps its defaults. The same is then done
-  for its prefixes. It's proved that neither step skips this check, and that it compares every pair
-  that it's given. That it's given all the names, and told rightly which are alike, is only tested.
+- Different bracketed names, at any depth, never shorten to the same text. The cut text is parsed
+  again, and if two have become alike, the error keeps its defaults. The same is then done for its
+  prefixes. It's proved that neither step skips this check, and that it compares every pair that it's
+  given. That it's given all the names, and told rightly which are alike, is only tested. **The check
+  doesn't cover types without brackets,** such as `a::Key` and `Key`.
 
-Only tested, with examples, generated types and jumbled text:
+Only tested, with examples, generated types and jumbled text. REVIEWS.md has the known exceptions.
 - File names, line numbers, source excerpts, progress lines and broken names are printed as they
   came, even where the same text is shortened elsewhere in the error.
 - Stamps change nothing else in the output.

@@ -80,3 +80,77 @@ README.md or NOTES.md allows each of these, but they could mislead a user.
   `1>    1 | std::vector<int> v;` loses its `std::`.
 - **Should TypeScript's fields be paired by name?** `{ to: Box<x>; }` against
   `{ from: Box<y>; to: Box<z>; }` says `x vs y`, where the mismatch in `to` is `x` against `z`.
+
+## 2027-01-07, at 015b7eb
+The code is as in the review above, so its findings stand, and aren't repeated. Gave g++, rustc,
+javac and Go 400 generated pairs of types each, which differ in one known place, and checked the
+`differs` lines and that the place stays in view. That took twelve formats, including colors, the C
+locale, wrapped lines and template trees. Also tried `-fanalyzer`, odd folder names, odd tables and
+arguments, and eleven huge errors of up to 5.5 MB. In 186 filled lines from libstdc++, no name was
+left in use without its entry. Nothing panicked, and no huge input took over 1.1 s. Clang, MSVC and
+TypeScript weren't run.
+
+### Bugs, worst first
+Each was seen on a real compiler's output, and needs no option unless one is named.
+
+**1. A `differs` line compares a Rust closure's parameter with its result.** rustc writes this when
+`&*f` is passed to a function, and `f` is a `Box<dyn Fn…>`:
+
+    error[E0308]: mismatched types
+      = note: expected reference `&dyn Fn(Vec<i32>) -> Vec<String>`
+                 found reference `&(dyn Fn(Vec<u8>) -> Vec<String> + 'static)`
+
+The mismatch is `i32 vs u8`, and both sides return `Vec<String>`. README.md says that a `differs`
+line is about the same position on both sides, even in a function's type. It adds:
+
+      differs in argument 1 of Vec: i32 vs String
+
+**2. The source code in GCC's `-fanalyzer` warnings is rewritten.**
+
+    an.c:5:3: warning: double-‘free’ of ‘*connection.buffers[slot_index + 1]’ [CWE-415] [-Wanalyzer-double-free]
+        |    4 |   free(connection->buffers[slot_index + 1]);
+        |    5 |   free(connection->buffers[slot_index + 1]);
+
+These are numbered source lines, and should come out as they went in (rule 4). Both become
+`free(connection->$1);`, and their underlines in the whole log no longer fit. With `-s std::`,
+`|    4 |   std::array<std::byte, 4> *p = nullptr;` loses both prefixes too.
+
+**3. A `differs` line blames `'_`, a lifetime that rustc left out.**
+
+    error[E0308]: mismatched types
+      = note: expected enum `Result<Cow<'static, _>, i32>`
+                 found enum `Result<Cow<'_, _>, u8>`
+
+Only `i32 vs u8` should be named: with `u8` changed to `i32`, that program compiles. README.md says
+that a `differs` line is never about a part that the compiler left out. It also adds:
+
+      differs in argument 1 of Cow: 'static vs '_
+
+**4. Errors aren't recognized in a folder such as `o'brien` or `01 - intro`.**
+
+    o'brien/a.cpp:2:54: error: cannot convert ‘std::vector<long int>*’ to ‘std::vector<int>*’ in initialization
+    o'brien/a.cpp:3:54: error: cannot convert ‘std::vector<long int>*’ to ‘std::vector<int>*’ in initialization
+
+Each should get its `differs` line, as it does in a folder named `plain`. Only the first does. In the
+whole log, the second error also uses a `$1` that only the first defines (SPEC.md, and rule 2). With
+`01 - intro/a.cpp`, neither gets a `differs` line, and headlines aren't shortened at all, even with
+`-d tables/cpp.txt`.
+
+**5. A map keeps its defaults if its key is a local class.** With `-d tables/cpp.txt`:
+
+    k.cpp:3:92: error: no matching function for call to ‘std::map<f()::Key, int, std::less<f()::Key>, std::allocator<std::pair<const f()::Key, int> > >::at(int, int)’
+
+It should become `std::map<f()::Key, int>`, as with a key named `Top`. NOTES.md only excepts a
+pointer, a reference or a function. The line comes out unchanged. A hand-written line with Clang's
+`(anonymous namespace)::Key` keeps its defaults too.
+
+### For the owner to decide
+README.md or NOTES.md allows each of these, but they could mislead a user.
+- **May a comparison that isn't recognized lose both its types?** After GCC's "In function" line has
+  named them, it prints `inconsistent deduction for auto return type: ‘$1’ and then ‘$2’`.
+- **Should the operands of `[]` be compared?** Indexing a `vector<vector<int>>` by a `vector<long>`
+  says `std::vector<int> vs long int`, though those were never meant to match.
+- **Should javac's captured types be looked up?** Two lists of `? extends …` may get just
+  `CAP#1 vs CAP#2`, and the real mismatch, in the `where` lines below, may go into an alias.
+- **Should a type that GCC wraps be compared?** With `-fmessage-length=100`, it prints
+  `cannot convert ‘$1*’ to ‘Box<const Box<Omega`, with the other side's `Alpha` hidden in `$1`.

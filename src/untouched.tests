@@ -1,5 +1,7 @@
 // File names, line numbers and source code come out as they went in. These tests look at the output
 // as it's printed, since an alias that went into one of them would still read back.
+import server/scenarios
+import ./command { filtered }
 import ./reader { shortened }
 import ./samples { Type, spelled, standardized, vector_table }
 
@@ -106,4 +108,71 @@ test "a file name is untouched in the middle of a message" (item: Type) {
       expect_untouched("b.cpp:5:6: note: {message}\n", name)
     }
   }
+}
+
+test "source code in an analyzer's path gets no alias" with scenarios {
+  log = """
+    an.c: In function ‘f’:
+    an.c:5:3: warning: double-‘free’ of ‘*connection.buffers[slot_index + 1]’ [CWE-415] [-Wanalyzer-double-free]
+        5 |   free(connection->buffers[slot_index + 1]);
+          |   ^~~~~~~~~~~~~~~~~~~~~~~~~~~~~~~~~~~~~~~~~
+      ‘f’: events 1-2
+        |
+        |    4 |   free(connection->buffers[slot_index + 1]);
+        |      |   ^~~~~~~~~~~~~~~~~~~~~~~~~~~~~~~~~~~~~~~~~
+        |      |   |
+        |      |   (1) first ‘free’ here
+        |    5 |   free(connection->buffers[slot_index + 1]);
+        |      |   ~~~~~~~~~~~~~~~~~~~~~~~~~~~~~~~~~~~~~~~~~
+        |      |   |
+        |      |   (2) second ‘free’ here; first ‘free’ was at (1)
+        |
+
+    """
+  expect filtered(log) == log
+}
+
+test "source code in an analyzer's path keeps its prefixes, at any depth" with scenarios {
+  log = """
+    an.cpp: In function ‘int get(std::array<std::byte, 4>*)’:
+    an.cpp:3:62: warning: dereference of NULL ‘p’ [CWE-476] [-Wanalyzer-null-dereference]
+        3 | static int get(std::array<std::byte, 4> *p) \{ return *(int *)p; }
+          |                                                              ^
+      ‘int f()’: events 1-3
+        |
+        |    4 | int f() \{ std::array<std::byte, 4> *p = nullptr; return get(p); }
+        |      |     ^                               ~                   ~~~~~~
+        |      |     |                               |                      |
+        |      |     (1) entry to ‘f’                (2) ‘p’ is NULL        (3) calling ‘get’ from ‘f’
+        |
+        +--> ‘int get(std::array<std::byte, 4>*)’: events 4-5
+               |
+               |    3 | static int get(std::array<std::byte, 4> *p) \{ return *(int *)p; }
+               |      |            ^~~                                               ~
+               |      |            |                                                 |
+               |      |            (4) entry to ‘get’                                (5) dereference of NULL ‘p’
+               |
+
+    """
+  expect filtered(log, options: "-s std::") == """
+    an.cpp: In function ‘int get(array<byte, 4>*)’:
+    an.cpp:3:62: warning: dereference of NULL ‘p’ [CWE-476] [-Wanalyzer-null-dereference]
+        3 | static int get(std::array<std::byte, 4> *p) \{ return *(int *)p; }
+          |                                                              ^
+      ‘int f()’: events 1-3
+        |
+        |    4 | int f() \{ std::array<std::byte, 4> *p = nullptr; return get(p); }
+        |      |     ^                               ~                   ~~~~~~
+        |      |     |                               |                      |
+        |      |     (1) entry to ‘f’                (2) ‘p’ is NULL        (3) calling ‘get’ from ‘f’
+        |
+        +--> ‘int get(array<byte, 4>*)’: events 4-5
+               |
+               |    3 | static int get(std::array<std::byte, 4> *p) \{ return *(int *)p; }
+               |      |            ^~~                                               ~
+               |      |            |                                                 |
+               |      |            (4) entry to ‘get’                                (5) dereference of NULL ‘p’
+               |
+
+    """
 }

@@ -176,3 +176,30 @@ test "source code in an analyzer's path keeps its prefixes, at any depth" with s
 
     """
 }
+
+type Width = Int where 0 <= it <= 40
+
+// What GCC puts in front of a line of code. In an analyzer's path, that starts with an extra bar.
+type Margin { before_bar: Width?, before_number: Width, number: u32?, is_colored: Bool }
+
+fn Margin.text(self) -> Text {
+  bar = if @is_colored { "\u{1b}[36m\u{1b}[K|\u{1b}[m\u{1b}[K" } else { "|" }
+  path = @before_bar.map(width => " ".repeat(width) + bar) else ""
+  "{path}{" ".repeat(@before_number)}{@number.map(number => "{number}") else "+++"} |"
+}
+
+test "numbered source code is untouched, behind any margin and with any options" (
+  margin: Margin,
+  item: Type,
+  is_stamped: Bool,
+  fills: Bool,
+  strips: Bool,
+) with scenarios {
+  name = bait(item)
+  stamp = if is_stamped { "[ 1s] " } else { "" }
+  code = "{stamp}{margin.text()} {name} x;  // error: ‘f(T) [with T = {name}]’\n"
+  options = "{if fills { "-f" } else { "" }} {if strips { "-s company::" } else { "" }}"
+  headline = "a.c:1:2: warning: leak in ‘f({name}, {name})’\n"
+  expect filtered(headline + code + code, vector_table, options)
+    == filtered(headline, vector_table, options) + code + code
+}

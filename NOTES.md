@@ -102,6 +102,7 @@ All of these are about `--strip`.
   the start of a line, in front of a line number, and with no quotation mark in it.
 - Source code is known by its margin, or by a line of just `^` and `~` under it. With no margin or
   indentation, code that has something like `a.c:1: error:` ahead of any quote begins a new error.
+- A numbered line is source code behind the extra bar of GCC's `-fanalyzer` too, at any indentation.
 - Added lines end with CR LF if the error's first line does.
 - A name that filling changed loses its defaults whatever else its error has, even a colored name.
   One that's wholly inside a value wasn't changed, and is shortened like any other.

@@ -22,7 +22,8 @@ const skipped_lines_bytes = ascii_set(". |")
 pub fn role_of(raw_line: [u8]) -> Role {
   plain = tokens.without_colors(raw_line)
   line = plain.trim_end()
-  if has_line_number_margin(line) or is_underline(line) or frames_excerpt(line) { return :excerpt }
+  if has_line_number_margin(line) or is_suggested_edit(line) { return :excerpt }
+  if is_underline(line) or frames_excerpt(line) { return :excerpt }
 
   if line.trim_start().starts_with("|") { return :label }
 
@@ -37,12 +38,19 @@ pub fn role_of(raw_line: [u8]) -> Role {
   if message.contains(": undefined reference to ") { :headline } else { :detail }
 }
 
-// Matches `  12 | code`, and the `12 + code` or `+++ |+code` of a suggested edit.
+// Matches `  12 | code`, and GCC's suggested `+++ |+code`. Its analyzer puts another bar in front.
 fn has_line_number_margin(line: [u8]) -> Bool {
-  text = line.trim_start()
+  text = (line.trim_start().strip_prefix("|") else line).trim_start()
   number_end = text.skip(0, digits)
   if number_end == 0 { return text.starts_with("+++ |") }
-  text[number_end..].trim_start() is ['|', ..] | ['+' | '-' | '~', ' ', ..]
+  text[number_end..].trim_start().starts_with("|")
+}
+
+// Matches rustc's `12 + code`.
+fn is_suggested_edit(line: [u8]) -> Bool {
+  text = line.trim_start()
+  number_end = text.skip(0, digits)
+  number_end > 0 and text[number_end..].trim_start() is ['+' | '-' | '~', ' ', ..]
 }
 
 fn is_underline(line: [u8]) -> Bool {

@@ -182,3 +182,18 @@ test "a name with a color code inside stays, and no other is stripped to look li
 
   expect_cuts(marked.replace("#", "\u{1b}[1m"))
 }
+
+test "a twin counts beside lifetimes or a string, and in small letters" with scenarios {
+  log = """
+    error[E0277]: the trait bound `Key: From<(&'static str, &'static a::Key, a::Row)>` is not satisfied
+    ./m.go:8:27: cannot use find("name = 'bob'") (value of struct type User) as model.List[model.User] value in variable declaration
+    ./m.go:9:27: cannot use u (variable of struct type user) as model.List[model.user] value in assignment
+
+    """
+  expect filtered(log, options: "-s a:: -s model.") == """
+    error[E0277]: the trait bound `Key: From<(&'static str, &'static a::Key, Row)>` is not satisfied
+    ./m.go:8:27: cannot use find("name = 'bob'") (value of struct type User) as List[model.User] value in variable declaration
+    ./m.go:9:27: cannot use u (variable of struct type user) as List[model.user] value in assignment
+
+    """
+}

@@ -8,9 +8,6 @@ All of these are about `--strip`.
   does with `vector<int>` and `std::vector<int>`.
 - **Do `a::Box<int>` and `b::Box<long>` clash?** Taken as no, since they still differ as `Box<int>`
   and `Box<long>`. A `differs` line then names only `int vs long`.
-- **Which text outside bracketed names is a type that a stripped name could clash with?** Taken as
-  any qualified name in `‘…’` or `'…'`. In a line with no such quotes, as from javac, Go or rustc,
-  it's any but a single word of small letters. So `Box<app::Key>` stays beside `‘Key’`.
 - **Is `app.cpp` in `Box<(lambda at app.cpp:3:5)>` stripped by `app.`?** Taken as no, by rule 4. A
   file name is known there by any two of a dot, a slash and a line number. So Go's
   `example.com/model.User` stays too, while a bare `app.cpp` passes for a type.
@@ -123,6 +120,10 @@ All of these are about `--strip`.
   table for one name, and each is then one type with the short spelling.
 - "Ten times as long" is measured before any defaults or same-sided entries go, in bytes between the
   quotation marks. A clause with no entries left counts as nothing.
+- Outside bracketed names, a stripped name can clash with any qualified name in `‘…’` or `'…'`, or in
+  the A or B of a wording that README.md lists. In a line with no such quotes, as from javac, Go or
+  rustc, so can any other but a single word of small letters. So `Box<app::Key>` stays beside `‘Key’`.
+  For this, a lifetime's `'`, an apostrophe and a `'` in a string in double quotes aren't quotes.
 - The word after a prefix may have `$` or letters that aren't ASCII, but can't start with a digit.
 - A qualified name may start after `...`, as in Go's `func(...model.User)`.
 - A string in double quotes keeps its prefixes anywhere in `‘…’` or `'…'`, even outside brackets.

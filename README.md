@@ -80,6 +80,10 @@ file names stay, and so does all text outside bracketed names, such as `‘std::
 `-s a:: -s b::`, `a::Pair<a::Key, b::Key>` becomes `Pair<a::Key, b::Key>`. This goes by spelling, so
 `std::vector<int>` also stays in an error where GCC has written `vector<int>`.
 
+Outside brackets and the quotes `‘…’` and `'…'`, a word in small letters, such as Go's `user`, only
+counts as a type in the A or B of a wording that's listed below. Elsewhere, `model.user` may be
+stripped to look like it.
+
 Filling and the removal of defaults come first, so tables keep their full spellings. Aliases and
 `differs` lines are worked out from the shorter text.
 

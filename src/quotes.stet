@@ -1,4 +1,6 @@
 // Finds the texts that a line quotes by `‘…’` or `'…'`.
+import ./apart
+import ./sentence
 import ./tokens { Span }
 
 const octal_digits = ascii_set("01234567")
@@ -33,6 +35,34 @@ pub fn in_line(line: [u8]) -> List<Span> {
   }
 
   found
+}
+
+// The same, but without the marks that can't be a compiler's quotes around a type: those in a
+// string or in one of the `bracketed` names, lifetimes and apostrophes.
+pub fn around_types(line: [u8], bracketed: [Span]) -> List<Span> {
+  var outside_strings = copy line
+  sentence.blank_strings(edit outside_strings)
+
+  var kept = copy line, previous: u8 = ' ', at = 0
+  while at < line.size {
+    end = tokens.token_at(line, at, in_type: false).end
+    mark = Span { start: at, end }
+    if line[at] == '\'' {
+      is_inner = outside_strings[at] != '\'' or apart.starts_in(mark, bracketed)
+      if is_inner or is_lifetime_or_apostrophe(previous, after: line[end..]) { kept[at] = '_' }
+    }
+
+    if line[at] != tokens.escape { previous = line[end - 1] }
+    at = end
+  }
+
+  in_line(kept)
+}
+
+// A lifetime after a space can't be told from an opening mark, but then nothing closes it.
+fn is_lifetime_or_apostrophe(previous: u8, after: [u8]) -> Bool {
+  (previous is '&' | '<' | '`' or previous.is_letter())
+    and after is ['a'..='z' | 'A'..='Z' | '_', ..]
 }
 
 // Matches a character as GCC writes it, such as `'a'`, `'\''` or `'\012'`.

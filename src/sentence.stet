@@ -12,11 +12,13 @@ pub type Sentence {
   pub readonly verbatim: List<u8>,
   names: List<Id>,
   positions: List<Size>,  // where each name is in the text
+  gaps: List<Span>,       // where the words around the names are in the error
 }
 
 pub fn of(tree: Tree, line: Line) -> Sentence {
   var verbatim = List<u8>(), positions = List<Size>()
-  for index, gap in tree.gaps(line.body, line.names) {
+  gaps = tree.gaps(line.body, line.names)
+  for index, gap in gaps {
     if index > 0 {
       positions.push(verbatim.size)
       verbatim.push(blank)
@@ -27,7 +29,7 @@ pub fn of(tree: Tree, line: Line) -> Sentence {
 
   var text = verbatim.replace("`", "'")
   blank_strings(edit text)
-  Sentence { text: text.replace("\"", "'"), verbatim, names: line.names, positions }
+  Sentence { text: text.replace("\"", "'"), verbatim, names: line.names, positions, gaps }
 }
 
 fn add_words(edit text: List<u8>, words: [u8]) {
@@ -40,7 +42,7 @@ fn add_words(edit text: List<u8>, words: [u8]) {
 }
 
 // A string in a quoted expression can say anything, and mustn't pass for the compiler's words.
-fn blank_strings(edit text: List<u8>) {
+pub fn blank_strings(edit text: List<u8>) {
   var at = 0
   while at < text.size {
     match text[at..] {
@@ -58,6 +60,21 @@ fn blank_strings(edit text: List<u8>) {
 pub fn Sentence.names_in(self, span: Span) -> [Id] {
   first = @positions.partition_point(at => at < span.start)
   @names[first..@positions.partition_point(at => at < span.end)]
+}
+
+// Finds where a part of the sentence is in the error.
+pub fn Sentence.source_of(self, tree: Tree, span: Span) -> Span {
+  Span { start: @source_position(tree, span.start), end: @source_position(tree, span.end) }
+}
+
+fn Sentence.source_position(self, tree: Tree, at: Size) -> Size {
+  index = @positions.partition_point(position => position < at)
+  gap_start = if index == 0 { 0 } else { @positions[index - 1] + 1 }
+  words = tree.slice(@gaps[index])
+  plain = tokens.without_colors(words)
+  var size = 0
+  for _ in gap_start..at { size += tokens.quote_size(plain[size..]) else 1 }
+  @gaps[index].start + tokens.size_with_colors(words, size)
 }
 
 // Says whether `text` starts with a compiler's explanation of the type before it.

@@ -8,8 +8,10 @@ import ./omit { Form, Request, Shorter }
 import ./prefixes
 import ./qualified
 import ./quotes
+import ./sentence
 import ./tokens { Span }
 import ./tree { Id, Tree }
+import ./wordings
 
 spec fn is_prefix_at(text: [u8], span: Span, given: [Text]) -> Bool {
   span.end < text.size and any prefix in given { prefix.bytes == text[span.start..span.end] }
@@ -123,14 +125,26 @@ fn outermost(spans: [Span]) -> List<Span> {
 fn types_in(tree: Tree, line: Line, bracketed: [Span]) -> List<Span> {
   body = tree.slice(line.body)
   offset = lines.message_start(body, line.role) else return []
-  quoted = quotes.in_line(body)
   names = line.names.map(id => tree.nodes[id].span.moved(-line.body.start))
+  quoted = quotes.around_types(body, names)
+  compared = compared_types(tree, line)
   qualified.in_line(body, names, quoted).filter_map(name => {
     span = name.moved(line.body.start)
-    is_type =
-      apart.starts_in(span, bracketed) or (name.start >= offset and may_be_type(body, name, quoted))
+    is_type = apart.starts_in(span, bracketed)
+      or apart.starts_in(span, compared)
+      or (name.start >= offset and may_be_type(body, name, quoted))
     if is_type { span } else { none }
   })
+}
+
+// Finds A and B, if the line has one of the listed wordings.
+fn compared_types(tree: Tree, line: Line) -> List<Span> {
+  plain = tokens.without_colors(tree.slice(line.body)).lower_ascii()
+  if not plain.words().any(wordings.is_keyword) { return [] }
+
+  said = sentence.of(tree, line)
+  sides = wordings.sides_in(said) else return []
+  [said.source_of(tree, sides.left), said.source_of(tree, sides.right)]
 }
 
 // Outside brackets, most words are the compiler's own. javac and Go don't quote their types.

@@ -25,7 +25,7 @@ const keywords: List<Text> = [
   "convert", "use", "compare", "distinct", "invalid", "incomparable", "assignable",
 ]
 
-pub fn is_keyword(word: List<u8>) -> Bool { keywords.any(keyword => word == keyword.bytes) }
+pub fn is_keyword(word: [u8]) -> Bool { keywords.any(keyword => word == keyword.bytes) }
 
 // One wording may seem to be inside an expression or a type of another, so the first one counts.
 pub fn sides_in(said: Sentence) -> Sides? {

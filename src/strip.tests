@@ -197,3 +197,20 @@ test "a twin counts beside lifetimes or a string, and in small letters" with sce
 
     """
 }
+
+test "names from different namespaces keep them, whatever their arguments are" with scenarios {
+  log = """
+    a.cpp:4:9: error: cannot convert ‘boost::shared_ptr<Derived>’ to ‘std::shared_ptr<Base>’
+    a.cpp:5:9: error: cannot convert ‘std::vector<boost::optional<int> >’ to ‘std::vector<std::optional<long> >’
+    a.cpp:6:9: error: cannot convert ‘std::optional<int>’ to ‘std::optional<long>’
+
+    """
+  expect filtered(log, options: "-s std:: -s boost::") == """
+    a.cpp:4:9: error: cannot convert ‘boost::shared_ptr<Derived>’ to ‘std::shared_ptr<Base>’
+    a.cpp:5:9: error: cannot convert ‘vector<boost::optional<int> >’ to ‘vector<std::optional<long> >’
+      differs in argument 1 of vector: boost::optional<int> vs std::optional<long>
+    a.cpp:6:9: error: cannot convert ‘optional<int>’ to ‘optional<long>’
+      differs in argument 1 of optional: int vs long
+
+    """
+}

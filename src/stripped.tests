@@ -87,6 +87,29 @@ test "different types never strip to the same text, at any depth" (
   for index, line in after { expect after.find(line) == before.find(before[index]) }
 }
 
+table Arguments | text: Str {
+  nothing       | "<>"
+  one           | "<int>"
+  two           | "<long, c::Row>"
+  square        | "[string]"
+  array         | "[3]"
+}
+
+type Boxes = List<(Scope, Arguments)> where it.size <= 6
+
+test "bracketed names from different namespaces never look as if they were from one" (
+  boxes: Boxes,
+  scopes: List<Scope>,
+) {
+  text = boxes.map(((scope, arguments)) => "‘c::Of<{scope.text}Box{arguments.text}>’\n").join("")
+  output = read_back(shortened(text, given: prefixes_of(scopes) + ["c::"]))
+  expect not output.contains("c::")
+
+  before = boxes.map(box => box.0)
+  after = output.lines().map(line => line.cut_text("Box").0)
+  for index, namespace in after { expect after.find(namespace) == before.find(before[index]) }
+}
+
 test "the order of the prefixes doesn't matter" (types: Types, scopes: List<Scope>) {
   given = prefixes_of(scopes)
   output = shortened(listing(types), given: given)

@@ -1,16 +1,7 @@
 # Notes
 
 ## Open questions
-All of these are about `--strip`.
-- **What if stripping would give two types the same text?** Rule 1 outranks the ticket, so both keep
-  their whole prefixes throughout that error, as `std::__cxx11::list<int>` and `std::list<int>` do.
-  Its other names are stripped. That also holds where a compiler spells one type in two ways, as GCC
-  does with `vector<int>` and `std::vector<int>`.
-- **Do `a::Box<int>` and `b::Box<long>` clash?** Taken as no, since they still differ as `Box<int>`
-  and `Box<long>`. A `differs` line then names only `int vs long`.
-- **Is `app.cpp` in `Box<(lambda at app.cpp:3:5)>` stripped by `app.`?** Taken as no, by rule 4. A
-  file name is known there by any two of a dot, a slash and a line number. So Go's
-  `example.com/model.User` stays too, while a bare `app.cpp` passes for a type.
+None.
 
 ## Rules that must always hold
 1. Two different types never shorten to the same text within one error.
@@ -34,6 +25,7 @@ All of these are about `--strip`.
 12. Stripping removes nothing but prefixes that were given, each from the start of a qualified name.
     Without `--strip`, nothing is stripped.
 13. The order in which the prefixes are given doesn't matter.
+14. Stripping never hides that two bracketed names come from different namespaces.
 
 ## Other rules
 - Names that differ in more than spacing are different types, even `vector<int>` and
@@ -120,6 +112,11 @@ All of these are about `--strip`.
   table for one name, and each is then one type with the short spelling.
 - "Ten times as long" is measured before any defaults or same-sided entries go, in bytes between the
   quotation marks. A clause with no entries left counts as nothing.
+- Names that stripping would make the same keep their whole prefixes, as `std::__cxx11::list<…>` and
+  `std::list<…>` do. `::Box<…>` and a member, as in `A<B>::Box<…>`, count as a `Box<…>` with none.
+- A file name inside a type isn't stripped, as in `Box<(lambda at app.cpp:3:5)>`. It's known there by
+  any two of a dot, a slash and a line number. So Go's `example.com/model.User` stays too, while a
+  bare `app.cpp` passes for a type.
 - Outside bracketed names, a stripped name can clash with any qualified name in `‘…’` or `'…'`, or in
   the A or B of a wording that README.md lists. In a line with no such quotes, as from javac, Go or
   rustc, so can any other but a single word of small letters. So `Box<app::Key>` stays beside `‘Key’`.
@@ -127,6 +124,5 @@ All of these are about `--strip`.
 - The word after a prefix may have `$` or letters that aren't ASCII, but can't start with a digit.
 - A qualified name may start after `...`, as in Go's `func(...model.User)`.
 - A string in double quotes keeps its prefixes anywhere in `‘…’` or `'…'`, even outside brackets.
-- `a::X[]` and `a::X[3]` count as uses of the type `a::X`, so they clash with `b::X`.
-- In an error that has a name with a color code inside, `a::Box<…>` and `b::Box<…>` clash whatever
-  their arguments are.
+- `a::X[]` and `a::X[3]` count as uses of the type `a::X`, so they clash with `b::X`, as well as with
+  `b::X<…>`. In an error with no such array, `a::X` and `b::X<…>` don't clash.

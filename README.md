@@ -77,8 +77,10 @@ doesn't touch `mystd::a`, `lib::std::a`, `::std::a` or `A<B>::std::a`. Strings i
 file names stay, and so does all text outside bracketed names, such as `‘std::string’` on its own.
 
 **Two types that would become the same text both keep their prefixes** in that error. With
-`-s a:: -s b::`, `a::Pair<a::Key, b::Key>` becomes `Pair<a::Key, b::Key>`. This goes by spelling, so
-`std::vector<int>` also stays in an error where GCC has written `vector<int>`.
+`-s a:: -s b::`, `a::Pair<a::Key, b::Key>` becomes `Pair<a::Key, b::Key>`. So do two bracketed names
+that would seem to be from one namespace, whatever their arguments are, as with
+`boost::shared_ptr<Derived>` and `std::shared_ptr<Base>`. This goes by spelling, so every
+`std::vector<…>` also stays in an error where GCC has written `vector<int>`.
 
 Outside brackets and the quotes `‘…’` and `'…'`, a word in small letters, such as Go's `user`, only
 counts as a type in the A or B of a wording that's listed below. Elsewhere, `model.user` may be

@@ -1,7 +1,12 @@
 // Works out which names have to keep their prefixes, so that different types stay apart. Unlike
 // with defaults, neither of two names gets the short form, since the prefixes are where they
 // differ.
-import ./omit { Form, Request }
+
+// A qualified name as it looks. Any arguments that it has make no difference.
+pub data Form { name: List<u8>, has_brackets: Bool }
+
+// A name in the error, and what it would look like without its prefix.
+pub data Request { whole: Form, short: Form }
 
 spec fn shown(request: Request, contested: Set<Form>) -> Form {
   if contested.has(request.short) { request.whole } else { request.short }
@@ -14,7 +19,7 @@ spec fn has_rival(one: Request, requests: [Request]) -> Bool {
 // Returns the forms that no name may be stripped to.
 pub fn among(requests: [Request]) -> Set<Form> {
   require every request in requests {
-    request.short == request.whole or request.short.head.size < request.whole.head.size
+    request.short == request.whole or request.short.name.size < request.whole.name.size
   }
 
   // Names that looked different still do.
@@ -37,7 +42,7 @@ pub fn among(requests: [Request]) -> Set<Form> {
   if contested.is_empty() { return contested }
 
   // If `std::h` stays whole, then `std::std::h` can't become `std::h`. Shorter names go first.
-  sorted = requests.sorted_by(each => each.short.head.size)
+  sorted = requests.sorted_by(each => each.short.name.size)
   for index, request in sorted {
     invariant every one in requests {
       if has_rival(one, requests) { contested.has(one.short) }

@@ -1,14 +1,14 @@
 // Each name has a `|` in front of its short form, if it has one.
 fn as_shown(names: Str) -> Text {
   requests = names.words().map(name => Request {
-    whole: Form { head: name.replace("|", "").bytes, arguments: [] },
-    short: Form { head: (name.cut('|').1 else name).bytes, arguments: [] },
+    whole: Form { name: name.replace("|", "").bytes, has_brackets: false },
+    short: Form { name: (name.cut('|').1 else name).bytes, has_brackets: false },
   })
 
   contested = among(requests)
   requests
     .map(
-      each => (if contested.has(each.short) { each.whole } else { each.short }).head.utf8_lossy()
+      each => (if contested.has(each.short) { each.whole } else { each.short }).name.utf8_lossy()
     )
     .join(" ")
 }

@@ -8,10 +8,10 @@ import ./tokens { Span }
 import ./tree { Id, Tree }
 
 // A name as it looks, apart from spacing: its head and the shapes of its arguments.
-pub data Form { head: List<u8>, arguments: List<Id> }
+type Form { head: List<u8>, arguments: List<Id> }
 
-// A name in the error, and what it would look like without its defaults, or its prefix.
-pub data Request { whole: Form, short: Form }
+// A name in the error, and what it would look like without its defaults.
+type Request { whole: Form, short: Form }
 
 spec fn shown(request: Request, is_granted: Bool) -> Form {
   if is_granted { request.short } else { request.whole }

@@ -1,10 +1,10 @@
-// Removes the given prefixes from an error's bracketed names, except where two types would end up
-// looking alike. As with defaults, it's enough to keep names apart one level at a time.
+// Removes the given prefixes from an error's bracketed names, except where two qualified names
+// would end up looking alike.
 import ./apart
-import ./clashes
+import ./clashes { Form, Request }
 import ./lines
 import ./message { Line, Message }
-import ./omit { Form, Request, Shorter }
+import ./omit { Shorter }
 import ./prefixes
 import ./qualified
 import ./quotes
@@ -39,24 +39,31 @@ pub fn without_prefixes(parsed: Message, given: [Text]) -> Shorter? {
 fn prefixes_in(parsed: Message, given: [Text]) -> List<Span> {
   claim every span in result { is_prefix_at(parsed.tree.text, span, given) }
 
+  named = mentions(parsed) + colored_mentions(parsed)
+  arrays = Set.of(named.filter(each => each.brackets is :array).map(each => copy each.last_word()))
+
   var spans = List<Span>(), requests = List<Request>()
-  for mention in mentions(parsed) {
+  for mention in named {
     invariant every span in spans {
       span.size() == 0 or is_prefix_at(parsed.tree.text, span, given)
     }
 
-    size = if mention.may_change {
-      prefixes.longest(given, parsed.tree.slice(mention.span))
-    } else {
-      0
+    prefix = match mention.changeable {
+      some(span) => Span {
+        start: span.start,
+        end: span.start + prefixes.longest(given, parsed.tree.slice(span)),
+      }
+      none => Span { start: 0, end: 0 }
     }
 
-    spans.push(Span { start: mention.span.start, end: mention.span.start + size })
-    short = Form { head: mention.form.head[size..], arguments: mention.form.arguments }
-    requests.push(Request { whole: mention.form, short })
+    // `X[3]` is both a bracketed name and a use of the type X, so it makes all the Xs one kind.
+    has_brackets = mention.brackets is :arguments and not arrays.has(mention.last_word())
+    spans.push(prefix)
+    requests.push(Request {
+      whole: Form { name: mention.name, has_brackets },
+      short: Form { name: mention.name[prefix.size()..], has_brackets },
+    })
   }
-
-  if parsed.has_colored_name() { add_colored_names(edit requests, parsed.plain_text()) }
 
   contested = clashes.among(requests)
   var found = List<Span>()
@@ -67,21 +74,21 @@ fn prefixes_in(parsed: Message, given: [Text]) -> List<Span> {
   found
 }
 
-// These names are only found once the colors are gone. That's another tree, whose shapes can't be
-// compared with the error's own, so names are then told apart by their heads alone.
-fn add_colored_names(edit requests: List<Request>, plain_text: [u8]) {
-  for mention in mentions(message.read(plain_text, has_stamps: false)) {
-    requests.push(Request { whole: mention.form, short: mention.form })
-  }
+// A type that an error names. Even if it may not change, no other may come to look like it.
+type Mention { name: List<u8>, brackets: Brackets, changeable: Span? = none }
+type Brackets = absent | arguments | array
 
-  for edit request in requests {
-    request.whole.arguments.clear()
-    request.short.arguments.clear()
-  }
+fn Mention.last_word(self) -> [u8] {
+  @name[(@name.find_last_where(byte => byte is ':' | '.') else -1) + 1..]
 }
 
-// A type that an error names. Even if it may not change, no other may come to look like it.
-type Mention { span: Span, form: Form, may_change: Bool }
+// A name with a color code inside is only found once the colors are gone.
+fn colored_mentions(parsed: Message) -> List<Mention> {
+  if not parsed.has_colored_name() { return [] }
+
+  text = parsed.plain_text()
+  mentions(message.read(text, has_stamps: false)).map(each => Mention { ..each, changeable: none })
+}
 
 // Those that may change are in order.
 fn mentions(parsed: Message) -> List<Mention> {
@@ -95,18 +102,17 @@ fn mentions(parsed: Message) -> List<Mention> {
   changeable = parsed.names().map(id => tree.nodes[id].span)
   var found = List<Mention>()
   for span in parsed.lines.flat_map(line => types_in(tree, line, bracketed)) {
-    form = match unseen.swap_remove(span.start) {
-      some(id) => form_of(tree, id)
-      none => Form { head: tree.slice(span), arguments: [] }
+    var mention = match unseen.swap_remove(span.start) {
+      some(id) => mention_of(tree, id)
+      none => Mention { name: tree.slice(span), brackets: :absent }
     }
 
-    found.push(Mention { span, form, may_change: apart.starts_in(span, changeable) })
+    if apart.starts_in(span, changeable) { mention.changeable = span }
+    found.push(mention)
   }
 
   // These are members, as in `A<B>::C<D>`, or are in a string or a file name.
-  for _, id in unseen {
-    found.push(Mention { span: tree.nodes[id].head, form: form_of(tree, id), may_change: false })
-  }
+  for _, id in unseen { found.push(mention_of(tree, id)) }
 
   found
 }
@@ -153,13 +159,12 @@ fn may_be_type(line: [u8], name: Span, quoted: [Span]) -> Bool {
   line[name.start..name.end].any(byte => byte is not 'a'..='z')
 }
 
-fn form_of(tree: Tree, name: Id) -> Form {
-  head = tree.head_of(name)
-
-  // In an array, what's in front of the bracket is a type by itself.
-  if head.ends_with("[") and tree.text_of(name)[head.size..].trim_start() is [']' | '0'..='9', ..] {
-    return Form { head: head[..head.size - 1], arguments: [] }
+fn mention_of(tree: Tree, id: Id) -> Mention {
+  head = tree.head_of(id)
+  is_array =
+    head.ends_with("[") and tree.text_of(id)[head.size..].trim_start() is [']' | '0'..='9', ..]
+  Mention {
+    name: head[..head.size - 1].trim_end_chars(":"),  // Rust has `Vec::<u8>`.
+    brackets: if is_array { :array } else { :arguments },
   }
-
-  Form { head, arguments: tree.nodes[name].children.map(child => tree.nodes[child].shape) }
 }

@@ -115,13 +115,15 @@ fn expect_cuts(marked: Str) {
 test "types that would become the same keep their prefixes, and others still lose theirs" {
   expect_cuts(
     each(
-      "‘std::__cxx11::list<@a::@X>’ ‘std::list<@a::@X>’ ‘@std::@list<int>’",
+      "‘std::__cxx11::list<@a::@X>’ ‘std::list<@a::@X>’ ‘std::list<int>’ ‘@std::@set<int>’",
       "@std::@pair<a::X, b::X>",
       "A<const a::X*>\nnote: B<void (*)(X&), @a::@Y>",
       "a::Box<int,long> Box< int, long >",
       "A<a::X[3], b::X>",
       "A<a::a::X, a::X, X, @a::@a::Y, @a::@Y>",
-      "@a::@Box<int> @b::@Box<long>",
+      "a::Box<@a::@X> b::Box<long> @a::@Set<a::Box<char>>",
+      "a::Box::<u8> Box<u16>",
+      "@a::@Box<@b::@Box>",
       "std::vector<int@, std::allocator<int>@> vector<int>",
     )
   )

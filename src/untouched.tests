@@ -50,6 +50,26 @@ test "an excerpt with a margin may hold any text" (item: Type, before: Text, aft
   expect_untouched(" 7 | {before} {name} {after}".replace("\n", " ") + "\n", name)
 }
 
+test "a suggested edit is untouched, even if it has something like a location" {
+  name = bait(:int)
+  margin = each("12 - ", " 9 + ", "12 ~ ")
+  code = each(
+    "error: NAME,",
+    "    src/a.rs:3:5: error: NAME",
+    "// src/a.rs:3:5: error: NAME",
+    "/* src/a.rs: In function NAME */",
+    "f(\"src/a.rs:3:5: error: \", NAME)",
+    "f('src/a.rs:3:5: error: ', NAME)",
+    "x = a.b[1:2:3] + NAME",
+    "a.b/c.parse::<NAME>()",
+    "a.b / f(c: NAME)",
+    "a.b/2 + Size \{ width: NAME }",
+    "(a.b/2, |x: NAME| x)",
+  )
+
+  expect_untouched("{margin}{code.replace("NAME", name)}\n", name)
+}
+
 test "progress lines and broken names are untouched" (item: Type) {
   name = bait(item)
   for line in [

@@ -62,7 +62,8 @@ None.
 - A name that isn't shortened still counts as one of its error's types, unless it's in source code
   or a progress line. An error keeps all its defaults if cutting them would change how it parses,
   and likewise all its prefixes.
-- A comparison is recognized by English words, such as "expected … found" or "convert … to".
+- A comparison is recognized by English words, such as "expected … found" or "convert … to". Those in
+  the path at the start of a line don't count.
 - If a line has more than one of the wordings that README.md lists, only the first counts.
 - The fields of TypeScript objects are paired by position, and not by name.
 - An aka counts inside the quotes too, as an old GCC writes it: `‘Row {aka vector<T>}’`.
@@ -88,7 +89,7 @@ None.
   the `let` line.
 - A bracketed name that looks like part of a path, such as `gen/a<b>` or `a<b>.cpp`, is left alone,
   and so is a type that contains it. A file name with a space outside its brackets is only known at
-  the start of a line, in front of a line number, and with no quotation mark in it.
+  the start of a line, in front of a line number, and with no quotation mark in it but an apostrophe.
 - Source code is known by its margin, or by a line of just `^` and `~` under it. With no margin or
   indentation, code that has something like `a.c:1: error:` ahead of any quote begins a new error.
 - A numbered line is source code behind the extra bar of GCC's `-fanalyzer` too, at any indentation.

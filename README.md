@@ -102,6 +102,18 @@ both. The lines that typetrim adds have no stamp.
 No other prefix is skipped, and nor is a second stamp. Behind one, typetrim can't tell source code
 from messages, or where an error ends, so remove it first, as with `cut -d' ' -f2-`.
 
+## Folder names
+Errors in a folder such as `o'brien` or `01 - intro` are read like any others, with two limits.
+
+A path may only have a `'` or a `’` straight after a word, and no other quotation mark. So errors in
+`rock 'n' roll` may run together.
+
+A line that starts like `12 - `, `12 + ` or `12 ~ ` is a suggested edit, and is left alone, unless a
+path runs from there to its first colon. A path has any two of a slash, an extension, and a line
+number or GCC's "In function…" after it. It has none of `; = { | * <`, and no tab, `//`, `::`, space
+before a slash or two spaces in a row. So errors in `01 - a=b` aren't shortened, and an edit whose
+unindented code reads like a path, as in `12 - see src/a.rs:3: …`, is taken for an error.
+
 ## Long output
 An error is printed once it ends. That's at the latest 1,000 lines after its last headline, context
 line, or `note:` or `help:` line. The 1,000th line still belongs to it, and what follows is read
@@ -185,7 +197,7 @@ Checked on every error that loses an argument or a prefix:
 Only tested, with examples, generated types and jumbled text. REVIEWS.md has the known exceptions.
 - File names, line numbers, source excerpts, progress lines and broken names are printed as they
   came, even where the same text is shortened elsewhere in the error.
-- Stamps change nothing else in the output.
+- Stamps and folder names change nothing else in the output, within the limits above.
 - Each error in a log of several defines its own aliases, and no line is added inside an excerpt,
   unless the limit of 1,000 lines falls there.
 - Errors and other text end at that limit, and are printed then, even from a pipe that stays open.

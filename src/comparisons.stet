@@ -1,4 +1,5 @@
 // Finds where a message sets one type against another, from the words around them.
+import ./lines
 import ./message { Line, Message }
 import ./partners { Side }
 import ./sentence { Sentence }
@@ -39,7 +40,7 @@ pub fn find(parsed: Message) -> List<Comparison> {
 
     gaps = words_between_names(parsed.tree, line)
     is_continued = above is not none and continues_line_above(gaps[0])
-    has_cue = gaps.any(words => words.any(is_cue))
+    has_cue = after_path(gaps[0]).any(is_cue) or gaps[1..].any(words => words.any(is_cue))
     may_compare = is_continued or has_cue or gaps.any(words => words.any(wordings.is_keyword))
     if not may_compare { continue }
 
@@ -141,7 +142,8 @@ fn ends_with_pivot(text: [u8]) -> Bool {
 
 // A side without brackets has no name to split at, as in `from 'int' to 'Row' {aka 'vector<T>'}`.
 fn compares_an_aka(said: Sentence) -> Bool {
-  first_quote = said.text.find('\'') else return false
+  first_quote =
+    said.text.find_all_bytes("'").first_where(at => lines.is_quote(said.text, at)) else return false
   last_quote = said.text.find_last('\'') else return false
   not said.aka_positions().is_empty()
     and not said.text.contains(" as 'this' ")  // GCC quotes it, but it isn't a type.
@@ -154,6 +156,13 @@ fn words_between_names(tree: Tree, line: Line) -> List<Words> {
   tree.gaps(line.body, line.names).map(gap => {
     tokens.without_colors(tree.slice(gap)).words().map(word => word.lower_ascii())
   })
+}
+
+// The words of a folder's name, as in `02 - assignments/a.cpp:3:5:`, aren't the compiler's.
+fn after_path(words: [List<u8>]) -> [List<u8>] {
+  end = words.find_where(word => word.ends_with(":")) else return words
+  last = words[..end + 1].find_last_where(word => lines.has_slash(word)) else return words
+  words[last + 1..]
 }
 
 fn split_at_pivots(names: [Id], gaps: [Words]) -> List<List<Id>> {

@@ -18,6 +18,8 @@ const msvc_position_bytes = ascii_set("0123456789,")
 const counter_bytes = ascii_set("0123456789 %/")
 const underline_bytes = ascii_set("^~ \t")
 const skipped_lines_bytes = ascii_set(". |")
+const extension_bytes = ascii_set_where(c => c is 'a'..='z' | 'A'..='Z' | '0'..='9' | '+')
+const code_signs: List<Text> = [";", "=", "\{", "|", "*", "//", " /", "  ", "\t"]
 
 pub fn role_of(raw_line: [u8]) -> Role {
   plain = tokens.without_colors(raw_line)
@@ -50,8 +52,28 @@ fn has_line_number_margin(line: [u8]) -> Bool {
 fn is_suggested_edit(line: [u8]) -> Bool {
   text = line.trim_start()
   number_end = text.skip(0, digits)
-  number_end > 0 and text[number_end..].trim_start() is ['+' | '-' | '~', ' ', ..]
+  number_end > 0
+    and text[number_end..].trim_start() is ['+' | '-' | '~', ' ', ..]
+    and not starts_with_path(text)
 }
+
+// Tells `01 - intro/a.cpp:2:9: …` from a suggested edit, by what's in front of the first colon.
+fn starts_with_path(line: [u8]) -> Bool {
+  (front, some(rest)) = line.cut(':') else return false
+  if rest.starts_with(":") or code_signs.any(sign => front.contains(sign)) { return false }
+
+  is_message = location_size(line) > 0 or is_lead_in(line, location_end: 0)
+  signs = [has_extension(front), has_slash(front), is_message]
+  before_types(front) == front and signs.count(is_there => is_there) >= 2
+}
+
+// MSVC's `(3,5)` may follow it.
+fn has_extension(path: [u8]) -> Bool {
+  (_, some(ending)) = path.cut_last('.') else return false
+  ending[ending.skip(0, extension_bytes)..] is [] | ['(', '0'..='9', ..]
+}
+
+pub fn has_slash(text: [u8]) -> Bool { text.has('/') or text.has('\\') }
 
 fn is_underline(line: [u8]) -> Bool {
   not line.is_empty() and line.skip(0, underline_bytes) == line.size
@@ -84,14 +106,19 @@ fn role_by_severity(message: [u8]) -> Role? {
 
 fn before_types(line: [u8]) -> [u8] {
   for at, byte in line {
-    if is_quote(line[at..]) or byte == '<' { return line[..at] }
+    if is_quote(line, at) or byte == '<' { return line[..at] }
   }
 
   line
 }
 
-fn is_quote(text: [u8]) -> Bool {
-  text is ['\'' | '"' | '`', ..] or tokens.quote_size(text) is not none
+// An apostrophe straight after a word, as in `o'brien/a.cpp`, opens no quoted text.
+pub fn is_quote(line: [u8], at: Size) -> Bool {
+  match line[at..] {
+    ['\'', ..] | [0xe2, 0x80, 0x99, ..] => at == 0 or not tokens.is_word_byte(line[at - 1])
+    ['"' | '`', ..] => true
+    text => tokens.quote_size(text) is not none
+  }
 }
 
 fn is_any_of(word: [u8], choices: [Str]) -> Bool {
@@ -136,7 +163,7 @@ fn location_size(line: [u8]) -> Size {
         at = line.skip(at + 1, msvc_position_bytes)
         if line[at..].starts_with("):") { return at + 2 }
       }
-      _ if is_quote(line[at..]) => break
+      _ if is_quote(line, at) => break
       _ => at += 1
     }
   }

@@ -62,7 +62,9 @@ test "a suggested edit is untouched, even if it has something like a location" {
     "f('src/a.rs:3:5: error: ', NAME)",
     "x = a.b[1:2:3] + NAME",
     "a.b/c.parse::<NAME>()",
+    "a.b[1:2:3] + NAME",
     "a.b / f(c: NAME)",
+    "a/b.f(c: NAME)",
     "a.b/2 + Size \{ width: NAME }",
     "(a.b/2, |x: NAME| x)",
   )

@@ -1,6 +1,8 @@
 // Compares rustc's `(dyn A + 'static)` with a plain `dyn A`.
 import server/scenarios
 import ./command { filtered }
+import ./reader { headline_of, named_in }
+import ./samples { listing }
 
 test "a closure's parameter isn't compared with its result" with scenarios {
   log = """
@@ -34,4 +36,93 @@ test "the mismatch between two boxed closures stays in view" with scenarios {
       differs in argument 2 of Result: i32 vs u8
 
     """
+}
+
+// Each is a type around ITEM. Where rustc may put the parentheses, it has `«` and `»`.
+table Form | text: Str {
+  boxed    | "Box<«dyn Fn(ITEM) -> Vec<u8>»>"
+  result   | "&«dyn Fn(Vec<u8>) -> ITEM»"
+  pointer  | "*const «dyn Iterator<Item = ITEM> + Send»"
+  binder   | "&mut «dyn for<'a> Fn(&'a u8, ITEM)»"
+  beside   | "(Box<«dyn Any»>, ITEM)"
+  function | "fn(&«dyn Any», ITEM) -> Vec<u8>"
+  vector   | "Vec<ITEM>"
+}
+
+table Lifetime | text: Str {
+  forever      | "'static"
+  named        | "'a"
+  elided       | "'_"
+}
+
+type Layer { form: Form, lifetime: Lifetime, on_left: Bool, on_right: Bool }
+type Layers = List<Layer> where it.size <= 8
+
+fn around(core: Str, layers: [Layer], is_bounded: fn(Layer) -> Bool) -> Text {
+  var text: Text = core
+  for layer in layers {
+    (open, close): (Text, Text) = if is_bounded(layer) {
+      ("(", " + {layer.lifetime.text})")
+    } else {
+      ("", "")
+    }
+
+    text = layer.form.text.replace("«", open).replace("»", close).replace("ITEM", text)
+  }
+
+  text
+}
+
+// The notes make both cores worth an alias.
+fn mismatch(
+  left: Text,
+  right: Text,
+  layers: [Layer],
+  wording: Str = "`LEFT`, found `RIGHT`",
+) -> Text {
+  "error: expected {wording}\n"
+      .replace("LEFT", around(left, layers, layer => layer.on_left))
+      .replace("RIGHT", around(right, layers, layer => layer.on_right))
+    + listing([left, left, right, right])
+}
+
+const one: Text = "Vec<VeryLongTemplateName<ONE>>"
+const two: Text = "Vec<VeryLongTemplateName<TWO>>"
+
+test "just the real mismatch is named, whichever sides have parentheses" (layers: Layers) {
+  expect named_in(mismatch(one, two, layers)) == ["1 of VeryLongTemplateName: ONE vs TWO"]
+}
+
+test "the real mismatch stays in view, even if the types around it don't line up" (layers: Layers) {
+  for wording in [
+    "`LEFT`, found `RIGHT`",
+    "`Arc<LEFT>`, found `Rc<RIGHT>`",
+    "`Rc<LEFT, Pool>`, found `Rc<RIGHT>`",
+    "`Rc<&mut LEFT>`, found `Rc<&RIGHT>`",
+  ] {
+    shown = headline_of(mismatch(one, two, layers, wording))
+    expect shown.contains("ONE") and shown.contains("TWO")
+  }
+}
+
+fn named_between(left: Str, right: Str) -> List<Text> {
+  named_in("expected `Of<{left}>`, found `Of<{right}>`\n")
+}
+
+test "the parentheses and the lifetime are named if nothing else differs" {
+  expect named_between("(dyn Any + 'a)", "dyn Any") == ["1 of Of: (dyn Any + 'a) vs dyn Any"]
+  expect named_between("&dyn Display, _", "&(dyn Display + 'static), u8")
+    == ["1 of Of: &dyn Display vs &(dyn Display + 'static)"]
+  expect named_between("(dyn A<(dyn B + 'a)> + 'a)", "dyn A<dyn B>")
+    == ["1 of Of: (dyn A<(dyn B + 'a)> + 'a) vs dyn A<dyn B>"]
+  expect named_between("(dyn Any + 'a)", "(dyn Any + 'b)")
+    == ["1 of Of: dyn Any + 'a vs dyn Any + 'b"]
+}
+
+test "a mismatch outside the trait's brackets is quoted as it came" {
+  left = "(dyn Fn(u8) -> String + 'static)"
+  right = each("dyn Fn(u8) -> char", "dyn FnMut(u8) -> String", "Handler")
+  expect named_between(left, right) == ["1 of Of: {left} vs {right}"]
+  expect named_between("{left}, a", "dyn Fn(u8) -> _, b") == ["2 of Of: a vs b"]
+  expect named_between("(dyn Fn() -> _ + 'a), a", "dyn Fn() -> u8, b") == ["2 of Of: a vs b"]
 }

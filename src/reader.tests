@@ -8,6 +8,20 @@ pub fn shortened(text: Str, table_text: Str = "", given: [Text] = []) -> Text {
   shorten.error(text, known, given).into_text() else panic("the output of text is text")
 }
 
+// Lists what the `differs` lines say, after their "differs in argument".
+pub fn named_in(text: Str) -> List<Text> {
+  output = shortened(text)
+  expect read_back(output) == text
+  output.lines()
+    .filter_map(line => line.strip_prefix("  differs in argument ").map(rest => "{rest}"))
+}
+
+// Returns the first line of an error, as it's printed.
+pub fn headline_of(text: Str) -> Text {
+  output = shortened(text)
+  output.lines().first_where(line => not line.starts_with("let ")) else panic("it was lost")
+}
+
 // Undoes the aliases, and drops the lines that were added. It fails the test if an alias is defined
 // twice, used before it's defined, or never used.
 pub fn read_back(output: Str) -> Text {

@@ -1,14 +1,6 @@
 // A `differs` line is what a reader acts on, so it has to be true. No line is better than a false
 // one.
-import ./reader { read_back, shortened }
-
-// Lists what the `differs` lines say, after their "differs in argument".
-fn named_in(text: Str) -> List<Text> {
-  output = shortened(text)
-  expect read_back(output) == text
-  output.lines()
-    .filter_map(line => line.strip_prefix("  differs in argument ").map(rest => "{rest}"))
-}
+import ./reader { named_in }
 
 test "a name is only set against the one in the same position" {
   expect named_in("  | ^ expected `(u8, Vec<u32>)`, found `(Vec<u8>, Vec<u16>)`\n")

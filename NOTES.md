@@ -74,7 +74,9 @@ None.
 - If two compared arguments can't be lined up, as with `A<x>*` and `A<y>&`, the first place where
   they differ stays in view. So do later ones, as long as names in the same position have the same
   head. A piece that both have may still get an alias, and so may the inside of one with no partner.
-- Two types with different outer names and equally many arguments, such as `HashMap<K, V>` and
+- A `(dyn A + 'static)` against a `dyn A` only gets its own `differs` line if nothing else differs
+  anywhere in that comparison, apart from placeholders. Its lifetime never goes into an alias there.
+ names and equally many arguments, such as `HashMap<K, V>` and
   `Map<K, W>`, keep the differences in those arguments in view too, in the same way.
 - A `differs` line follows the comparison, its location and its excerpt, with the sides in the
   message's order. Each difference is named once per error, in each order that it's given. Types

@@ -142,6 +142,10 @@ Elsewhere it goes by words such as "expected … found" or "convert … to", and
 either side of them. When a type is followed by `{aka …}` or `(aka …)`, the type inside the aka is
 compared in its place. A name that isn't compared is shortened like any other text of its error.
 
+Where just one side has rustc's `(dyn … + 'static)`, with any lifetime, the sides are lined up as if it
+were a plain `dyn …`, and both are printed as they came. The lifetime is only named if nothing else
+differs.
+
 The fields of TypeScript's objects are paired by position, and not by name. So `{ to: Box<x>; }`
 against `{ from: Box<y>; to: Box<z>; }` gets the misleading line `x vs y`.
 

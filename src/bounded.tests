@@ -121,8 +121,16 @@ test "the parentheses and the lifetime are named if nothing else differs" {
 
 test "a mismatch outside the trait's brackets is quoted as it came" {
   left = "(dyn Fn(u8) -> String + 'static)"
-  right = each("dyn Fn(u8) -> char", "dyn FnMut(u8) -> String", "Handler")
+  right = each("dyn Fn(u8) -> char", "impl Fn(u8) -> String", "Handler")
   expect named_between(left, right) == ["1 of Of: {left} vs {right}"]
+  expect named_between(left, "dyn FnMut(u8) -> String") == ["1 of Of: Fn(u8) vs FnMut(u8)"]
   expect named_between("{left}, a", "dyn Fn(u8) -> _, b") == ["2 of Of: a vs b"]
   expect named_between("(dyn Fn() -> _ + 'a), a", "dyn Fn() -> u8, b") == ["2 of Of: a vs b"]
+}
+
+test "the lifetime isn't blamed for a mismatch that no name is around" {
+  text = "expected `fn(Box<(dyn Any + 'a)>) -> u8`, found `fn(Box<dyn Any>) -> RESULT`\n"
+  expect named_in(text.replace("RESULT", each("u16", "Vec<u8>"))) == []
+  expect named_in(text.replace("RESULT", each("u8", "_")))
+    == ["1 of Box: (dyn Any + 'a) vs dyn Any"]
 }

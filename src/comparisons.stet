@@ -12,6 +12,7 @@ pub data Comparison {
   left: List<Id>,
   right: List<Id>,
   partners: List<(Id, Id)>,  // the names that stand in the same position on each side
+  texts: (Span, Span),       // each side with the text around its names
   last_line: Size,
 }
 
@@ -69,13 +70,10 @@ fn between(
   first_line: Size,
   last_line: Size,
 ) -> Comparison {
-  pairs = partners.find(
-    parsed.tree,
-    Side { line: parsed.lines[first_line], names: left },
-    Side { line: parsed.lines[last_line], names: right },
-  )
-
-  Comparison { left, right, partners: pairs, last_line }
+  a = Side { line: parsed.lines[first_line], names: left }
+  b = Side { line: parsed.lines[last_line], names: right }
+  texts = (a.text(parsed.tree), b.text(parsed.tree))
+  Comparison { left, right, partners: partners.find(parsed.tree, a, b), texts, last_line }
 }
 
 type Reading {

@@ -1,4 +1,5 @@
 // Lines up the two sides of each comparison, to find what they share and where they differ.
+import ./bounds
 import ./comparisons { Comparison }
 import ./placeholders
 import ./tokens
@@ -12,6 +13,9 @@ pub data Place { name: Id, argument: Size }
 
 // One side may be empty, if the other has more arguments.
 pub data Difference { place: Place, left: List<Id>, right: List<Id>, line: Size }
+
+// What lining up found. A bound that just one side has isn't among the differences.
+type Findings { differences: List<Difference> = [], lone_bounds: List<Difference> = [] }
 
 pub type Contrast {
   // The nodes that no alias may hide, since a difference is in them, each with its parts.
@@ -27,15 +31,18 @@ type Summary { head: List<u8>, argument: Size, left: List<Id>, right: List<Id> }
 // A range of a node's children that both sides have.
 type Run { start: Size, end: Size }
 
-type Pair { left: Id, right: Id, place: Place }
+type Pair { left: Id, right: Id, place: Place, is_in_lone_bound: Bool = false }
 
 pub fn of(edit tree: Tree, found: [Comparison]) -> Contrast {
   var contrast = Contrast {}
   for comparison in found {
-    for (left, right) in comparison.partners {
-      for difference in contrast.line_up(edit tree, left, right, comparison.last_line) {
-        contrast.report(tree, difference)
-      }
+    Findings { differences, lone_bounds } =
+      contrast.line_up(edit tree, comparison.partners, comparison.last_line)
+    only_bounds_differ = differences.is_empty()
+      and not lone_bounds.is_empty()
+      and not differ_beyond_bounds(tree, comparison)
+    for difference in if only_bounds_differ { lone_bounds } else { differences } {
+      contrast.report(tree, difference)
     }
 
     (lefts, rights) = unpaired(comparison.left, comparison.right, comparison.partners)
@@ -55,7 +62,7 @@ fn Contrast.open_without_partners(
   line: Size,
 ) {
   guesses = pairs_by_head(tree, lefts, rights)
-  for (left, right) in guesses { _ = @line_up(edit tree, left, right, line) }
+  _ = @line_up(edit tree, guesses, line)
 
   // Names with different heads differ at the very start, but may still share their contents.
   (other_lefts, other_rights) = unpaired(lefts, rights, guesses)
@@ -96,35 +103,77 @@ fn nearest(lefts: [Id], rights: [Id]) -> List<(Id, Id)> {
   List.filled_by(count, at => (lefts[lefts.size - count + at], rights[at]))
 }
 
-// Takes two names with the same head, keeps their differences in view, and returns them.
-fn Contrast.line_up(
-  edit self,
-  edit tree: Tree,
-  left: Id,
-  right: Id,
-  line: Size,
-) -> List<Difference> {
-  var found = List<Difference>()
-  var waiting: List<Pair> = [Pair { left, right, place: Place { name: left, argument: 0 } }]
-  while waiting.pop() is some(pair) {
-    if have_same_shape(tree, pair.left, pair.right) {
-      @share(tree, pair.left)
-    } else if have_same_outline(tree, pair.left, pair.right) {
+// Takes pairs of names with the same head, keeps their differences in view, and returns them.
+fn Contrast.line_up(edit self, edit tree: Tree, names: [(Id, Id)], line: Size) -> Findings {
+  var found = Findings {}
+  var waiting = names.reversed()
+    .map(((left, right)) => Pair { left, right, place: Place { name: left, argument: 0 } })
+  while waiting.pop() is some(next) {
+    if have_same_shape(tree, next.left, next.right) {
+      @share(tree, next.left)
+      continue
+    }
+
+    has_lone_bound = bounds.is_one_sided(tree, next.left, next.right)
+    pair = if has_lone_bound { @without_bounds(edit tree, next) } else { next }
+    if have_same_outline(tree, pair.left, pair.right) {
       waiting.append(@open_in_step(edit tree, pair).reversed())
+      if has_lone_bound and not next.is_in_lone_bound {
+        found.lone_bounds.push(pair.as_difference(line))
+      }
     } else {
-      found.push(@open_difference(edit tree, pair, line))
+      difference = @open_difference(edit tree, pair, line)
+      if not is_explained(text_of(tree, difference.left), text_of(tree, difference.right)) {
+        found.differences.push(difference)
+      }
     }
   }
 
   found
 }
 
+fn Pair.as_difference(self, line: Size) -> Difference {
+  Difference { place: @place, left: [@left], right: [@right], line }
+}
+
+// Makes a phrase for each side, with the same text, and the children that it would have with no
+// bounds.
+fn Contrast.without_bounds(edit self, edit tree: Tree, pair: Pair) -> Pair {
+  lefts = @open_bounds(tree, pair.left)
+  rights = @open_bounds(tree, pair.right)
+  Pair {
+    left: tree.add_phrase(tree.nodes[pair.left].span, lefts),
+    right: tree.add_phrase(tree.nodes[pair.right].span, rights),
+    place: pair.place,
+    is_in_lone_bound: true,
+  }
+}
+
+// Keeps an argument's bounds in view, and returns the names and brackets in and beside them.
+fn Contrast.open_bounds(edit self, tree: Tree, argument: Id) -> List<Id> {
+  var parts = List<Id>()
+  tree.walk([argument], id => {
+    enters = tree.nodes[id].kind is :phrase or bounds.is_bounded(tree, id)
+    if enters { @opened[id] = tree.nodes[id].children } else { parts.push(id) }
+    enters
+  })
+
+  parts
+}
+
+fn is_explained(left: [u8], right: [u8]) -> Bool {
+  placeholders.may_explain(bounds.blanked(left).trim(), bounds.blanked(right).trim())
+}
+
+// This also sees a difference that no name is around, as in `fn(A<x>) -> u8` and `fn(A<x>) -> u16`.
+fn differ_beyond_bounds(tree: Tree, comparison: Comparison) -> Bool {
+  (left, right) = (tree.slice(comparison.texts.0), tree.slice(comparison.texts.1))
+  tokens.of_type(bounds.blanked(left)) != tokens.of_type(bounds.blanked(right))
+    and not is_explained(left, right)
+}
+
 // A type can repeat a difference, and a note can repeat a comparison, but one account is enough.
 fn Contrast.report(edit self, tree: Tree, take difference: Difference) {
-  if placeholders.may_explain(text_of(tree, difference.left), text_of(tree, difference.right)) {
-    return
-  }
-
   summary = Summary {
     head: tree.head_of(difference.place.name),
     argument: difference.place.argument,
@@ -148,12 +197,15 @@ fn have_same_shape(tree: Tree, left: Id, right: Id) -> Bool {
 
 // Says whether two nodes have the same text around the same number of children.
 fn have_same_outline(tree: Tree, left: Id, right: Id) -> Bool {
-  outline(tree, left) == outline(tree, right)
+  (lefts, rights) = (outline(tree, left), outline(tree, right))
+  lefts.map(gap => tokens.of_type(gap)) == rights.map(gap => tokens.of_type(gap))
 }
 
-fn outline(tree: Tree, id: Id) -> List<List<[u8]>> {
+fn outline(tree: Tree, id: Id) -> List<List<u8>> {
   node = tree.nodes[id]
-  tree.gaps(node.span, node.children).map(gap => tokens.of_type(tree.slice(gap)))
+  tree.gaps(node.span, node.children).map(gap => {
+    if node.kind is :phrase { bounds.blanked(tree.slice(gap)) } else { copy tree.slice(gap) }
+  })
 }
 
 // Opens two nodes with the same outline, and returns the pairs of their children that differ.
@@ -167,7 +219,7 @@ fn Contrast.open_in_step(edit self, edit tree: Tree, pair: Pair) -> List<Pair> {
     if have_same_shape(tree, left, rights[argument]) { continue }
 
     place = if is_name { Place { name: pair.left, argument } } else { pair.place }
-    differing.push(Pair { left, right: rights[argument], place })
+    differing.push(Pair { ..pair, left, right: rights[argument], place })
     runs.push(Run { start, end: argument })
     start = argument + 1
   }
@@ -250,16 +302,22 @@ fn outer_shapes(tree: Tree, ids: [Id]) -> Set<Id> {
 }
 
 // Keeps in view the first token where `side` departs from `other`, however deep it is, unless it's
-// in a piece that they share.
+// in a piece that they share. That may be a bound, so it keeps the first apart from those too.
 fn Contrast.open_first_mismatch(edit self, tree: Tree, side: [Id], other: [Id]) {
   if side.is_empty() { return }
 
-  span = tree.span_of(side)
-  at = span.start + (tokens.first_mismatch(tree.slice(span), text_of(tree, other)) else return)
+  start = tree.span_of(side).start
+  (text, other_text) = (text_of(tree, side), text_of(tree, other))
+  places = [
+    tokens.first_mismatch(text, other_text),
+    tokens.first_mismatch(bounds.blanked(text), bounds.blanked(other_text)),
+  ].filter_map(offset => start + try offset)
+
   others = outer_shapes(tree, other)
   tree.walk(side, id => {
     node = tree.nodes[id]
-    is_around = node.span.start <= at < node.span.end and not others.has(node.shape)
+    is_around =
+      places.any(at => node.span.start <= at < node.span.end) and not others.has(node.shape)
     if is_around { @opened[id] = node.children }
     is_around
   })
@@ -278,7 +336,9 @@ fn Contrast.open_later_mismatches(edit self, tree: Tree, left_side: [Id], right_
       right = rights.get(index) else break
       if have_same_shape(tree, left, right) { continue }
 
-      if tree.head_of(left) == tree.head_of(right) {
+      if bounds.is_one_sided(tree, left, right) {
+        waiting.push((@open_bounds(tree, left), @open_bounds(tree, right)))
+      } else if tree.head_of(left) == tree.head_of(right) {
         waiting.push((tree.nodes[left].children, tree.nodes[right].children))
       } else if tree.nodes[left].kind is :phrase {
         waiting.push((tree.nodes[left].children, [right]))

@@ -1,11 +1,24 @@
 // Works out which names on the two sides of a comparison stand in the same position. A side isn't
 // always one name: it may be a tuple, a function's type or a list of arguments.
+import ./bounds
 import ./message { Line }
 import ./tokens { Span }
 import ./tree { Id, Tree }
 
 // Some of a line's names, in order.
 pub data Side { line: read Line, names: [Id] }
+
+// Runs from the first name to the last, and on to any backticks, which is how rustc quotes a type.
+pub fn Side.text(self, tree: Tree) -> Span {
+  if @names.is_empty() {
+    return Span { start: @line.body.start, end: @line.body.start }
+  }
+
+  (outer, inner) = (surroundings(tree, self), tree.span_of(@names))
+  opening = tree.text[outer.start..inner.start].find_last('`') else return inner
+  closing = tree.text[inner.end..outer.end].find('`') else return inner
+  Span { start: outer.start + opening + 1, end: inner.end + closing }
+}
 
 // Pairs the names that have the same head and position, in the order of the left side. If the sides
 // have different numbers of those, there's no telling which goes with which.
@@ -55,6 +68,8 @@ fn Positions.group(edit self, tree: Tree, side: Side) -> Map<(List<u8>, Position
 
 // `outers` has the position of each bracket that opened before `spot`.
 fn Positions.number(edit self, spot: Spot, brackets: [Bracket], outers: [Position]) -> Position {
+  if spot.bracket is some(at) and brackets[at].only_groups() { return outers[at] }
+
   step: Step = if spot.bracket is some(at)
       and brackets[at].is_closed
       and not brackets[at].is_prose {
@@ -85,10 +100,14 @@ type Opening { closer: u8, is_result: Bool }
 type Bracket {
   opening: Opening,
   spot: Spot,
+  starts_with_dyn: Bool,
   item: Size = 0,
   is_closed: Bool = false,
   is_prose: Bool = false,  // as in `(value of type A)` or `{aka 'A'}`
 }
+
+// What's in `&(dyn A + 'static)` stands where it would in `&dyn A`. With a comma, that's a tuple.
+fn Bracket.only_groups(self) -> Bool { @starts_with_dyn and @item == 0 }
 
 // Where something is, until it's known whether the bracket around it is part of a type.
 type Spot { bracket: Size?, item: Size, outermost_item: Size }
@@ -114,7 +133,7 @@ fn Scan.read(edit self, text: [u8], start: Size) {
   while at < text.size {
     token = tokens.token_at(text, at, in_type: true)
     match token.kind {
-      :opener => @enter(text[at], before: text[..at])
+      :opener => @enter(text, at)
       :closer => @leave(text[at])
       :comma => @outermost_item += 1
       :space => @outermost_item = 0
@@ -130,11 +149,12 @@ fn Scan.read(edit self, text: [u8], start: Size) {
   }
 }
 
-fn Scan.enter(edit self, opener: u8, before: [u8]) {
-  is_result = before is [.., ')', ' '] | [.., '-' | '=', '>', ' ']
+fn Scan.enter(edit self, text: [u8], at: Size) {
+  is_result = text[..at] is [.., ')', ' '] | [.., '-' | '=', '>', ' ']
   bracket = Bracket {
-    opening: Opening { closer: tokens.closer_of(opener), is_result },
+    opening: Opening { closer: tokens.closer_of(text[at]), is_result },
     spot: @spot(),
+    starts_with_dyn: bounds.opens_at(text, at),
   }
 
   @open.push(@brackets.size)

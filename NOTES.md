@@ -65,7 +65,10 @@ None.
 - A comparison is recognized by English words, such as "expected … found" or "convert … to". Those in
   the path at the start of a line don't count.
 - If a line has more than one of the wordings that README.md lists, only the first counts.
-- The fields of TypeScript objects are paired by position, and not by name.
+- Braces are an object if they start with `name:`, or with a space and a method. Methods go by name
+  too, and an index signature by its key's type. Quotes around a name don't matter. The items in
+  other braces, such as Go's structs, go by position.
+- A bracketed name may hold a field such as `'content-type': A`, or a template with `${…}` in it.
 - An aka counts inside the quotes too, as an old GCC writes it: `‘Row {aka vector<T>}’`.
 - In a wording that README.md doesn't list, an aka is compared with a type that has no brackets, if
   both are quoted on one line, as in `from 'int' to 'Row' {aka 'vector<T>'}`. So `vector<` stays in

@@ -146,8 +146,9 @@ Where just one side has rustc's `(dyn … + 'static)`, with any lifetime, the si
 were a plain `dyn …`, and both are printed as they came. The lifetime is only named if nothing else
 differs.
 
-The fields of TypeScript's objects are paired by position, and not by name. So `{ to: Box<x>; }`
-against `{ from: Box<y>; to: Box<z>; }` gets the misleading line `x vs y`.
+The fields of TypeScript's objects are paired by name, in any order, ignoring `?` and `readonly`. A
+field with no partner gets no `differs` line, and a function's parameters go by position. Where an
+object is an argument, as in `Box<{ … }>`, and its fields don't line up, the line quotes them all.
 
 ## Tables of defaults
 `--defaults TABLE`, or `-d`, can be given more than once. Without it, no argument is removed.

@@ -45,17 +45,17 @@ pub fn find(parsed: Message) -> List<Comparison> {
     may_compare = is_continued or has_cue or gaps.any(words => words.any(wordings.is_keyword))
     if not may_compare { continue }
 
-    Reading { sides, is_listed, has_plain_side } = read_sides(parsed.tree, line, gaps)
+    Reading { sides, extents, has_plain_side } = read_sides(parsed.tree, line, gaps)
     if sides is [right] and is_continued and above is some(left) {
       found.push(between(parsed, left, right, first_line: index - 1, last_line: index))
-    } else if has_cue or is_listed {
+    } else if has_cue or extents is not none {
       if sides is [left] {
         unpaired = left
         if has_plain_side { found.push(between(parsed, left, [], index, index)) }
       }
 
       for at in 1..sides.size {
-        found.push(between(parsed, sides[at - 1], sides[at], index, index))
+        found.push(between(parsed, sides[at - 1], sides[at], index, index, extents))
       }
     }
   }
@@ -69,17 +69,18 @@ fn between(
   right: [Id],
   first_line: Size,
   last_line: Size,
+  extents: (Span, Span)? = none,
 ) -> Comparison {
-  a = Side { line: parsed.lines[first_line], names: left }
-  b = Side { line: parsed.lines[last_line], names: right }
+  a = Side { line: parsed.lines[first_line], names: left, extent: extents.map(both => both.0) }
+  b = Side { line: parsed.lines[last_line], names: right, extent: extents.map(both => both.1) }
   texts = (a.text(parsed.tree), b.text(parsed.tree))
   Comparison { left, right, partners: partners.find(parsed.tree, a, b), texts, last_line }
 }
 
 type Reading {
   sides: List<List<Id>>,
-  is_listed: Bool = false,
-  has_plain_side: Bool = false,  // whether the only side is set against a type without brackets
+  extents: (Span, Span)? = none,  // where the two types are, in a listed wording
+  has_plain_side: Bool = false,   // whether the only side is set against a type without brackets
 }
 
 fn read_sides(tree: Tree, line: Line, gaps: [Words]) -> Reading {
@@ -97,7 +98,9 @@ fn read_sides(tree: Tree, line: Line, gaps: [Words]) -> Reading {
   typedefs = names_before_akas(said)
   Reading {
     sides: sides.map(side => side.filter(id => not typedefs.has(id))),
-    is_listed: listed is not none,
+    extents: listed.map(
+      known => (said.source_of(tree, known.left), said.source_of(tree, known.right))
+    ),
     has_plain_side: sides.size == 1 and compares_an_aka(said),
   }
 }

@@ -1,6 +1,7 @@
 // Lines up the two sides of each comparison, to find what they share and where they differ.
 import ./bounds
 import ./comparisons { Comparison }
+import ./fields
 import ./placeholders
 import ./tokens
 import ./tree { Id, Tree }
@@ -116,7 +117,8 @@ fn Contrast.line_up(edit self, edit tree: Tree, names: [(Id, Id)], line: Size) -
 
     has_lone_bound = bounds.is_one_sided(tree, next.left, next.right)
     pair = if has_lone_bound { @without_bounds(edit tree, next) } else { next }
-    if have_same_outline(tree, pair.left, pair.right) {
+    if have_same_outline(tree, pair.left, pair.right)
+        and not fields.are_out_of_step(tree, pair.left, pair.right) {
       waiting.append(@open_in_step(edit tree, pair).reversed())
       if has_lone_bound and not next.is_in_lone_bound {
         found.lone_bounds.push(pair.as_difference(line))
@@ -231,15 +233,20 @@ fn Contrast.open_in_step(edit self, edit tree: Tree, pair: Pair) -> List<Pair> {
 }
 
 // Handles two nodes that can't be lined up. If they only differ in how many arguments they have,
-// the difference is what's left between the arguments that they begin and end with.
+// the difference is what's left between the arguments that they begin and end with. Objects are
+// quoted whole, since what is left of them may be different fields.
 fn Contrast.open_difference(edit self, edit tree: Tree, pair: Pair, line: Size) -> Difference {
   head = tree.head_of(pair.left)
   var difference = Difference { place: pair.place, left: [pair.left], right: [pair.right], line }
   if not head.is_empty() and head == tree.head_of(pair.right) {
     lefts = copy tree.nodes[pair.left].children
     rights = copy tree.nodes[pair.right].children
-    before = common_count(tree, lefts, rights)
-    after = common_count(tree, lefts[before..].reversed(), rights[before..].reversed())
+    (before, after): (Size, Size) = if fields.are_out_of_step(tree, pair.left, pair.right) {
+      (0, 0)
+    } else {
+      common_ends(tree, lefts, rights)
+    }
+
     for (id, count) in [(pair.left, lefts.size), (pair.right, rights.size)] {
       @open(edit tree, id, [
         Run { start: 0, end: before },
@@ -259,6 +266,11 @@ fn Contrast.open_difference(edit self, edit tree: Tree, pair: Pair, line: Size) 
   @open_first_mismatch(tree, difference.right, difference.left)
   @open_later_mismatches(tree, difference.left, difference.right)
   difference
+}
+
+fn common_ends(tree: Tree, lefts: [Id], rights: [Id]) -> (Size, Size) {
+  before = common_count(tree, lefts, rights)
+  (before, common_count(tree, lefts[before..].reversed(), rights[before..].reversed()))
 }
 
 fn common_count(tree: Tree, lefts: [Id], rights: [Id]) -> Size {
@@ -324,12 +336,18 @@ fn Contrast.open_first_mismatch(edit self, tree: Tree, side: [Id], other: [Id]) 
 }
 
 // An extra argument or a `*` mustn't hide the differences beside it. So this pairs the two sides by
-// position, and goes on into each pair whose heads are the same. What both sides have may shrink.
+// position, or fields by name, and goes on into each pair whose heads are the same. What both sides
+// have may shrink.
 fn Contrast.open_later_mismatches(edit self, tree: Tree, left_side: [Id], right_side: [Id]) {
   var waiting: List<(List<Id>, List<Id>)> = [(left_side, right_side)]
   while waiting.pop() is some((lefts, rights)) {
     for id in unshared(tree, lefts, rights) + unshared(tree, rights, lefts) {
       @opened[id] = tree.nodes[id].children
+    }
+
+    if fields.pairs(tree, lefts, rights) is some(by_name) {
+      waiting.extend(by_name)
+      continue
     }
 
     for index, left in lefts {
@@ -338,7 +356,8 @@ fn Contrast.open_later_mismatches(edit self, tree: Tree, left_side: [Id], right_
 
       if bounds.is_one_sided(tree, left, right) {
         waiting.push((@open_bounds(tree, left), @open_bounds(tree, right)))
-      } else if tree.head_of(left) == tree.head_of(right) {
+      } else if tree.head_of(left) == tree.head_of(right)
+          or fields.are_optional_method(tree, left, right) {
         waiting.push((tree.nodes[left].children, tree.nodes[right].children))
       } else if tree.nodes[left].kind is :phrase {
         waiting.push((tree.nodes[left].children, [right]))

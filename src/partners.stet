@@ -1,12 +1,13 @@
 // Works out which names on the two sides of a comparison stand in the same position. A side isn't
 // always one name: it may be a tuple, a function's type or a list of arguments.
 import ./bounds
+import ./fields
 import ./message { Line }
 import ./tokens { Span }
 import ./tree { Id, Tree }
 
-// Some of a line's names, in order.
-pub data Side { line: read Line, names: [Id] }
+// Some of a line's names, in order. A listed wording also gives the extent of the type they're in.
+pub data Side { line: read Line, names: [Id], extent: Span? = none }
 
 // Runs from the first name to the last, and on to any backticks, which is how rustc quotes a type.
 pub fn Side.text(self, tree: Tree) -> Span {
@@ -42,16 +43,24 @@ pub fn find(tree: Tree, left: Side, right: Side) -> List<(Id, Id)> {
 // A number for a way in through a type's brackets, so that deep ones are quick to compare.
 type Position = Size
 
-type Step = outermost(item: Size) | inside(outer: Position, opening: Opening, item: Size)
+type Step =
+  | outermost(item: Size)
+  | inside(outer: Position, opening: Opening, item: Size)
+  | field(outer: Position, name: List<u8>)
 
 type Positions { numbers: Map<Step, Position> = Map() }
 
 fn Positions.group(edit self, tree: Tree, side: Side) -> Map<(List<u8>, Position), List<Id>> {
-  start = side.line.body.start
+  (start, line) = (side.line.body.start, tree.slice(side.line.body))
   var scan = Scan {}, spots = List<Spot>()
-  for index, gap in tree.gaps(surroundings(tree, side), side.names) {
+  for index, gap in tree.gaps(side.extent else surroundings(tree, side), side.names) {
     if index > 0 { spots.push(scan.spot()) }
-    scan.read(tree.text[start..gap.end], gap.start - start)
+    scan.read(line, gap.moved(-start))
+  }
+
+  // TypeScript cuts a long type short. Elsewhere, an open brace may be around both sides.
+  if side.extent is not none and scan.brackets.any(bracket => bracket.is_object) {
+    for edit bracket in scan.brackets { bracket.is_closed = true }
   }
 
   var outers = List<Position>()
@@ -73,7 +82,10 @@ fn Positions.number(edit self, spot: Spot, brackets: [Bracket], outers: [Positio
   step: Step = if spot.bracket is some(at)
       and brackets[at].is_closed
       and not brackets[at].is_prose {
-    :inside(outers[at], brackets[at].opening, spot.item)
+    match spot.field {
+      some(name) => :field(outers[at], name)
+      none => :inside(outers[at], brackets[at].opening, spot.item)
+    }
   } else {
     :outermost(spot.outermost_item)
   }
@@ -101,7 +113,9 @@ type Bracket {
   opening: Opening,
   spot: Spot,
   starts_with_dyn: Bool,
+  is_object: Bool,
   item: Size = 0,
+  field: List<u8>? = none,  // that item's name, in an object
   is_closed: Bool = false,
   is_prose: Bool = false,  // as in `(value of type A)` or `{aka 'A'}`
 }
@@ -110,7 +124,7 @@ type Bracket {
 fn Bracket.only_groups(self) -> Bool { @starts_with_dyn and @item == 0 }
 
 // Where something is, until it's known whether the bracket around it is part of a type.
-type Spot { bracket: Size?, item: Size, outermost_item: Size }
+type Spot { bracket: Size?, item: Size, field: List<u8>?, outermost_item: Size }
 
 type Scan {
   brackets: List<Bracket> = [],
@@ -123,29 +137,39 @@ fn Scan.spot(self) -> Spot {
   Spot {
     bracket,
     item: bracket.map(at => @brackets[at].item) else 0,
+    field: if bracket is some(at) { @brackets[at].field } else { none },
     outermost_item: @outermost_item,
   }
 }
 
-// Reads `text` from `start` on. It has no names there.
-fn Scan.read(edit self, text: [u8], start: Size) {
-  var at = start
+// Reads a part of the line that has no names.
+fn Scan.read(edit self, line: [u8], gap: Span) {
+  text = line[..gap.end]
+  var at = gap.start
   while at < text.size {
     token = tokens.token_at(text, at, in_type: true)
     match token.kind {
-      :opener => @enter(text, at)
+      :opener => @enter(line, at)
       :closer => @leave(text[at])
       :comma => @outermost_item += 1
       :space => @outermost_item = 0
       :word | :joiner | :boundary | :other => {}
     }
 
+    var end = token.end
     if @open.last() is some(inner) {
-      if text[at] is ',' | ';' { @brackets[inner].item += 1 }
-      if is_prose(text, at, token.kind) { @brackets[inner].is_prose = true }
+      edit bracket = @brackets[inner]
+      if text[at] is ',' | ';' { bracket.item += 1 }
+      if not bracket.is_object {
+        if is_prose(text, at, token.kind) { bracket.is_prose = true }
+      } else if text[at] is '{' | ',' | ';' {
+        label = fields.label_of(line[end..])
+        bracket.field = label?.name
+        end += label?.size else 0
+      }
     }
 
-    at = token.end
+    at = end
   }
 }
 
@@ -155,6 +179,7 @@ fn Scan.enter(edit self, text: [u8], at: Size) {
     opening: Opening { closer: tokens.closer_of(text[at]), is_result },
     spot: @spot(),
     starts_with_dyn: bounds.opens_at(text, at),
+    is_object: fields.starts_object(text[at..]),
   }
 
   @open.push(@brackets.size)

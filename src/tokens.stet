@@ -24,6 +24,10 @@ pub const escape: u8 = 0x1b
 const blanks = ascii_set(" \t")
 const color_parameters = ascii_set("0123456789;:")
 const operator_symbols = ascii_set("<>=-")
+
+const field_bytes =
+  ascii_set_where(c => c is 'a'..='z' | 'A'..='Z' | '0'..='9' | '_' | '$' | '-' | '.' | '/' | '@')
+
 const before_literal = ascii_set("<[(\{, |:=&")
 
 pub fn is_word_byte(byte: u8) -> Bool {
@@ -48,6 +52,8 @@ pub fn token_at(line: [u8], at: Size, in_type: Bool) -> Token {
     ['<' | '[' | '(' | '{', ..] => (:opener, 1)
     ['>' | ']' | ')' | '}', ..] => (:closer, 1)
     ['"' | '\'', ..] if in_type and may_start_literal(line, at) and literal_size(rest) is some(n) =>
+      (:other, n)
+    ['`', ..] if in_type and may_start_literal(line, at) and template_size(rest) is some(n) =>
       (:other, n)
     ['"' | '\'' | '`' | '\r' | '\n', ..] => (:boundary, 1)
     [0x1b, ..] => (:boundary, color_code_size(rest))
@@ -74,6 +80,10 @@ pub fn may_start_literal(line: [u8], at: Size) -> Bool {
 pub fn literal_size(text: [u8]) -> Int? {
   if text is ['\'', first, ..] and first != '\\' {
     if text.get(2) == '\'' { return 3 }
+
+    // TypeScript keeps the quotes of a field's name, as in `'content-type': string`.
+    end = text.skip(1, field_bytes)
+    if text[end..] is ['\'', ':', ' ', ..] | ['\'', '?', ':', ..] { return end + 1 }
     return if is_word_byte(first) { 1 + word_size(text[1..]) } else { none }
   }
 
@@ -84,6 +94,12 @@ pub fn literal_size(text: [u8]) -> Int? {
   }
 
   none
+}
+
+// Only its `${…}` tells TypeScript's template from a text that rustc quotes.
+fn template_size(text: [u8]) -> Int? {
+  size = try literal_size(text)
+  if text[..size].contains("$\{") { size } else { none }
 }
 
 // Measures a curly quote or a guillemet, in UTF-8.

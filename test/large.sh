@@ -144,3 +144,25 @@ cmp log out
 yes 'a.h:1:2: error: ‘std::list<std::byte>’' | head -n 200000 > log
 filter -s std::
 test "$(grep -cxF 'a.h:1:2: error: ‘list<byte>’' out)" = 200000
+
+# Very deep trait objects, with parentheses and lifetimes on one side, and then on both.
+boxes() { repeat 100000 "Box<$1dyn Fn() -> "; printf '%s' "$2"; repeat 100000 "$3>"; }
+chain() { printf 'Box<'; repeat 100000 "&$1dyn Fn() -> "; printf '%s' "$2"; repeat 100000 "$3"; echo '>'; }
+for kind in boxes chain; do
+  for right in "$($kind '' 'A<y>' '')" "$($kind '(' 'A<y>' " + 'a)")"; do
+    echo "error: expected $($kind '(' 'A<x>' " + 'a)"), found $right" > log
+    filter
+    { cat log; echo '  differs in argument 1 of A: x vs y'; } | cmp - out
+  done
+done
+
+# Objects with very many fields in opposite orders, and very deep ones in an argument.
+fields() { seq -s ' ' -f 'f%.0f: A<w>;' "$@"; }
+echo "error: Type '{ to: A<x>; $(fields 100000) }$link{ $(fields 100000 -1 1) to: A<y>; }'." > log
+filter -s a.
+{ cat log; echo '  differs in argument 1 of A: x vs y'; } | cmp - out
+
+object() { repeat 100000 "{ $1: B; to: "; printf '%s' "$2"; repeat 100000 '; }'; }
+echo "error: Type 'Of<$(object a 'A<x>')>${link}Of<$(object b 'A<y>')>'." > log
+filter
+head -n 1 out | cmp - log

@@ -40,6 +40,8 @@ pub fn in_line(line: [u8]) -> List<Span> {
 // The same, but without the marks that can't be a compiler's quotes around a type: those in a
 // string or in one of the `bracketed` names, lifetimes and apostrophes.
 pub fn around_types(line: [u8], bracketed: [Span]) -> List<Span> {
+  if not line.has('\'') { return in_line(line) }
+
   var outside_strings = copy line
   sentence.blank_strings(edit outside_strings)
 

@@ -28,8 +28,9 @@ fn cut_name(text: [u8]) -> ([u8], [u8])? {
     ['[', ..] => {
       size = 2 + try text[1..].find_where(byte => byte is '[' | ']')
 
-      // What an index signature calls its key doesn't matter.
-      (text[(text[..size].find(':') else 0)..size], text[size..])
+      // What `[key: string]` or `[K in Keys]` calls its key doesn't matter.
+      start = text[..size].find(':') else text[..size].find_bytes(" in ") else 0
+      (text[start..size], text[size..])
     }
     _ => {
       size = try text.find_where(byte => not tokens.is_word_byte(byte) and byte is not ' ' | '#')

@@ -119,6 +119,7 @@ test "a function's parameters go by position, and an index signature by its key'
     == "1 of A: y vs z"
   expect named(`{ [a: string]: A<y>; }`, `{ [a: number]: A<x>; [b: string]: A<z>; }`)
     == "1 of A: y vs z"
+  expect named(`{ [K in Keys]: A<y>; }`, `{ [P in Keys]?: A<z>; }`) == "1 of A: y vs z"
 }
 
 test "fields go by name in a type that TypeScript cut short" {

@@ -43,19 +43,23 @@ pub fn find(tree: Tree, left: Side, right: Side) -> List<(Id, Id)> {
 // A number for a way in through a type's brackets, so that deep ones are quick to compare.
 type Position = Size
 
+// A number for a field's name, which may be long and have many types under it.
+type FieldName = Size
+type FieldNames = Map<List<u8>, FieldName>
+
 type Step =
   | outermost(item: Size)
   | inside(outer: Position, opening: Opening, item: Size)
-  | field(outer: Position, name: List<u8>)
+  | field(outer: Position, name: FieldName)
 
-type Positions { numbers: Map<Step, Position> = Map() }
+type Positions { numbers: Map<Step, Position> = Map(), field_names: FieldNames = Map() }
 
 fn Positions.group(edit self, tree: Tree, side: Side) -> Map<(List<u8>, Position), List<Id>> {
   (start, line) = (side.line.body.start, tree.slice(side.line.body))
   var scan = Scan {}, spots = List<Spot>()
   for index, gap in tree.gaps(side.extent else surroundings(tree, side), side.names) {
     if index > 0 { spots.push(scan.spot()) }
-    scan.read(line, gap.moved(-start))
+    scan.read(line, gap.moved(-start), edit @field_names)
   }
 
   // TypeScript cuts a long type short. Elsewhere, an open brace may be around both sides.
@@ -115,7 +119,7 @@ type Bracket {
   starts_with_dyn: Bool,
   is_object: Bool,
   item: Size = 0,
-  field: List<u8>? = none,  // that item's name, in an object
+  field: FieldName? = none,  // that item's name, in an object
   is_closed: Bool = false,
   is_prose: Bool = false,  // as in `(value of type A)` or `{aka 'A'}`
 }
@@ -124,7 +128,7 @@ type Bracket {
 fn Bracket.only_groups(self) -> Bool { @starts_with_dyn and @item == 0 }
 
 // Where something is, until it's known whether the bracket around it is part of a type.
-type Spot { bracket: Size?, item: Size, field: List<u8>?, outermost_item: Size }
+type Spot { bracket: Size?, item: Size, field: FieldName?, outermost_item: Size }
 
 type Scan {
   brackets: List<Bracket> = [],
@@ -143,7 +147,7 @@ fn Scan.spot(self) -> Spot {
 }
 
 // Reads a part of the line that has no names.
-fn Scan.read(edit self, line: [u8], gap: Span) {
+fn Scan.read(edit self, line: [u8], gap: Span, edit field_names: FieldNames) {
   text = line[..gap.end]
   var at = gap.start
   while at < text.size {
@@ -163,9 +167,12 @@ fn Scan.read(edit self, line: [u8], gap: Span) {
       if not bracket.is_object {
         if is_prose(text, at, token.kind) { bracket.is_prose = true }
       } else if text[at] is '{' | ',' | ';' {
-        label = fields.label_of(line[end..])
-        bracket.field = label?.name
-        end += label?.size else 0
+        bracket.field = none
+        if fields.label_of(line[end..]) is some(label) {
+          next = field_names.size
+          bracket.field = field_names.get_or_insert(label.name, next)
+          end += label.size
+        }
       }
     }
 

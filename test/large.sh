@@ -166,3 +166,10 @@ object() { repeat 100000 "{ $1: B; to: "; printf '%s' "$2"; repeat 100000 '; }';
 echo "error: Type 'Of<$(object a 'A<x>')>${link}Of<$(object b 'A<y>')>'." > log
 filter
 head -n 1 out | cmp - log
+
+# A field with a very long name and very many types, and very many fields that never end.
+field="$(repeat 1000000 f): $(repeat 100000 'A<w> | ')"
+starts="$(repeat 100000 "{ [{ \"a; 'b; \`c ")"
+printf '%s\n' "error: Type '{ ${field}A<x> }$link{ ${field}A<y>; $starts" > log
+filter
+{ cat log; echo '  differs in argument 1 of A: x vs y'; } | cmp - out

@@ -1,7 +1,9 @@
 # Notes
 
 ## Open questions
-None.
+- **If only `(dyn A + 'static)` against `dyn A` differs, is the `differs` line "as before" byte for
+  byte?** Taken as no, by rule 6. It names the same two arguments, but where they're long, it shows
+  the lifetime and shrinks what they share, and doesn't say `($1) vs dyn A`.
 
 ## Rules that must always hold
 1. Two different types never shorten to the same text within one error.
@@ -26,6 +28,7 @@ None.
     Without `--strip`, nothing is stripped.
 13. The order in which the prefixes are given doesn't matter.
 14. Stripping never hides that two bracketed names come from different namespaces.
+15. A `differs` line only sets a part against its counterpart.
 
 ## Other rules
 - Names that differ in more than spacing are different types, even `vector<int>` and

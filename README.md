@@ -183,9 +183,11 @@ Proved:
 - Each piece that stripping cuts is one of the given prefixes. Of those that are found to fit a name,
   the longest is picked, whatever their order. Finding the ones that fit, and cutting only at the
   start of a qualified name, are only tested.
-- When names are picked to lose their defaults or their prefixes, no two different ones end up with
-  the same name and arguments, and a name is only passed over to avoid that. That all of an error's
-  types are considered, and that just the picked ones are cut, is only tested.
+- When names are picked to lose their defaults, no two different ones end up with the same name and
+  arguments. When they're picked to lose their prefixes, no two different qualified names of one kind
+  end up the same, whatever their arguments are. A name is only passed over to avoid that. That all of
+  an error's types are considered, that each is given the right kind, bracketed or not, and that just
+  the picked ones are cut, is only tested.
 - Dividing the log into errors loses, repeats and moves no byte. Where it divides is only tested.
 - A name is only picked for filling if just one entry has it, and the signature uses it. Each use
   that's found gets that entry's value, and no other word gets one. All the other entries are picked
@@ -201,15 +203,16 @@ Checked on every error that loses an argument or a prefix:
 
 Only tested, with examples, generated types and jumbled text. REVIEWS.md has the known exceptions.
 - File names, line numbers, source excerpts, progress lines and broken names are printed as they
-  came, even where the same text is shortened elsewhere in the error.
+  came, even where the same text is shortened elsewhere in the error. That includes the numbered
+  lines in GCC's `-fanalyzer` warnings, with any options.
 - Stamps and folder names change nothing else in the output, within the limits above.
 - Each error in a log of several defines its own aliases, and no line is added inside an excerpt,
   unless the limit of 1,000 lines falls there.
 - Errors and other text end at that limit, and are printed then, even from a pipe that stays open.
 - Every difference between compared types stays in view, at any depth and with or without a table,
   and is named if the types line up. NOTES.md says what may shrink if they don't.
-- A `differs` line is about the same position on both sides, even in a tuple or a function's type,
-  and never about a part that the compiler left out.
+- A `differs` line is about the same position or field on both sides, even in a tuple, a function's
+  type or a `(dyn … + 'static)`, and never about a part that the compiler left out.
 - In the wordings listed above, and with an aka, nothing but the two types is compared.
 - Filling follows the rules above, changes only signatures and their clauses, and loses or moves no
   line.

@@ -1,4 +1,7 @@
 # Reviews
+Bugs 3 and 4 of the first review, and 3 and 5 of the second, are still there. The others are fixed,
+and so are the first review's gaps about a stripped mismatch, Go's small letters and TypeScript's
+fields.
 
 ## 2027-01-07, at c9cc57a
 Tried real logs from g++ 12, rustc 1.95, javac 17 and Go 1.26, with and without the options. On

@@ -314,7 +314,7 @@ fn outer_shapes(tree: Tree, ids: [Id]) -> Set<Id> {
 }
 
 // Keeps in view the first token where `side` departs from `other`, however deep it is, unless it's
-// in a piece that they share. That may be a bound, so it keeps the first apart from those too.
+// in a piece that they share. If that token is in a bound, the next mismatch stays in view too.
 fn Contrast.open_first_mismatch(edit self, tree: Tree, side: [Id], other: [Id]) {
   if side.is_empty() { return }
 

@@ -134,3 +134,24 @@ test "the lifetime isn't blamed for a mismatch that no name is around" {
   expect named_in(text.replace("RESULT", each("u8", "_")))
     == ["1 of Box: (dyn Any + 'a) vs dyn Any"]
 }
+
+test "a lone lifetime is named with what's shared shrunk, and a placeholder isn't" with scenarios {
+  log = """
+    error[E0308]: mismatched types
+      = note: expected struct `Box<(dyn Fn(Vec<String>) -> Result<String, i32> + 'static)>`
+                 found struct `Box<dyn Fn(Vec<String>) -> Result<String, i32>>`
+    error[E0308]: expected `Triple<u8, _, char>`, found `Triple<\{integer}, bool, String>`
+
+    """
+  expect filtered(log) == """
+    let $1 = Fn(Vec<String>)
+    let $2 = Result<String, i32>
+    error[E0308]: mismatched types
+      = note: expected struct `Box<(dyn $1 -> $2 + 'static)>`
+                 found struct `Box<dyn $1 -> $2>`
+      differs in argument 1 of Box: (dyn $1 -> $2 + 'static) vs dyn $1 -> $2
+    error[E0308]: expected `Triple<u8, _, char>`, found `Triple<\{integer}, bool, String>`
+      differs in argument 3 of Triple: char vs String
+
+    """
+}

@@ -84,3 +84,18 @@ test "a log reads the same in any folder" (folder: Folder, choices: List<u8>) wi
   expect filtered(log.replace("FILE", file))
     == filtered(log.replace("FILE", "plain/a.cpp")).replace("plain/a.cpp", file)
 }
+
+test "filling, stripping and comparing each leave a path alone" with scenarios {
+  log = """
+    a.h:1:2: error: ‘void f(T, U, (lambda at src/T/a.cpp:3:5)) [with T = int; U = char]’ is private
+    a.h:2:2: error: ‘app.Box<(lambda at app.cpp:3:5), app.com/x.User, app.Key>’ is in gen/app.Row<app.Id>.h
+    02 - assignments/a.cpp:3:2: error: ‘app.Box<int>’ clashes with ‘app.Box<long>’
+
+    """
+  expect filtered(log, options: "-f -s app.") == """
+    a.h:1:2: error: ‘void f(T, char, (lambda at src/T/a.cpp:3:5)) [with T = int]’ is private
+    a.h:2:2: error: ‘Box<(lambda at app.cpp:3:5), app.com/x.User, Key>’ is in gen/app.Row<app.Id>.h
+    02 - assignments/a.cpp:3:2: error: ‘Box<int>’ clashes with ‘Box<long>’
+
+    """
+}

@@ -129,3 +129,45 @@ test "lines are only added around a message and its excerpt" (blocks: Blocks) wi
 
   expect filtered(log) == expected
 }
+
+test "added lines keep to an error's CR LF, and aliases avoid its own `$1`" with scenarios {
+  log = """
+    A.java:3: error: incompatible types: Map<List<String>,Main$1> cannot be converted to Map<List<String>,Task>\r
+        run(m);\r
+            ^\r
+    1 error
+    """
+  expect filtered(log) == """
+    let $$1 = List<String>\r
+    A.java:3: error: incompatible types: Map<$$1,Main$1> cannot be converted to Map<$$1,Task>\r
+        run(m);\r
+            ^\r
+      differs in argument 2 of Map: Main$1 vs Task\r
+    1 error
+    """
+}
+
+test "an extra argument, a wrapper and another outer name each leave the mismatch in view"
+    with scenarios {
+  log = """
+    a.cpp:1:2: error: cannot convert ‘tuple<int, char, long, bool, Id, short>’ to ‘tuple<int, char, long, bool, short>’
+    error[E0308]: mismatched types
+      = note: expected enum `Option<HashMap<String, Vec<Widget>>>`
+               found struct `HashMap<String, Vec<Widget>>`
+    F.java:5: error: incompatible types: HashMap<String,List<Set<SupplierAccount>>> cannot be converted to Map<String,List<Set<CustomerAccount>>>
+      location: variable m of type List<Set<SupplierAccount>>
+
+    """
+  expect filtered(log) == """
+    let $1 = int, char, long, bool
+    a.cpp:1:2: error: cannot convert ‘tuple<$1, Id, short>’ to ‘tuple<$1, short>’
+      differs in argument 5 of tuple: Id vs (nothing)
+    let $1 = HashMap<String, Vec<Widget>>
+    error[E0308]: mismatched types
+      = note: expected enum `Option<$1>`
+               found struct `$1`
+    F.java:5: error: incompatible types: HashMap<String,List<Set<SupplierAccount>>> cannot be converted to Map<String,List<Set<CustomerAccount>>>
+      location: variable m of type List<Set<SupplierAccount>>
+
+    """
+}

@@ -85,3 +85,34 @@ test "a wrong prefix is shown, and exits with 2 before any output" with scenario
     expect ran.exit_code == 2 and ran.stdout == "" and ran.stderr.contains(wrong)
   })
 }
+
+test "two tables can spell one default, and twins or colors keep theirs" with scenarios {
+  twins = """
+    a.cpp:1:2: error: ‘vec<int, alloc<int> >’ hides ‘vec<int>’ in ‘vec<long, alloc<long> >’
+    a.cpp:2:2: error: ‘vec<int, Global>’ hides ‘vec<int, alloc<int> >’
+    a.cpp:3:2: error: ‘\u{1b}[01mvec<int, Global>\u{1b}[m’ is private
+    a.cpp:4:2: error: ‘vec<int, Global>’ hides ‘vec<\u{1b}[01mchar\u{1b}[m>’
+
+    """
+  expected = """
+    a.cpp:1:2: error: ‘vec<int, alloc<int> >’ hides ‘vec<int>’ in ‘vec<long>’
+    a.cpp:2:2: error: ‘vec<int>’ hides ‘vec<int, alloc<int> >’
+    a.cpp:3:2: error: ‘\u{1b}[01mvec<int>\u{1b}[m’ is private
+    a.cpp:4:2: error: ‘vec<int, Global>’ hides ‘vec<\u{1b}[01mchar\u{1b}[m>’
+
+    """
+  (one, two) = ("vec<T, A = alloc<T>>\n", "# Another spelling.\nvec<T, A = Global>\n")
+  scenarios.run(main, autostart: false, files: [("one", one), ("two", two), ("log", twins)], () => {
+    expect run_command("-d one --defaults two log") == CommandResult { stdout: expected }
+  })
+}
+
+test "a table can't have a default in front of a parameter with none" with scenarios {
+  scenarios.run(main, autostart: false, files: [("table", "Box<T>\nPair<A = int, B>\n")], () => {
+    expect run_command("-d table", input: "a.cpp:1:2: error: ‘Box<int>’ is private\n")
+      == CommandResult {
+        exit_code: 2,
+        stderr: "typetrim: table:2: every parameter after one with a default needs a default too\n",
+      }
+  })
+}

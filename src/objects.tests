@@ -148,3 +148,24 @@ test "the items in other braces still go by position" {
     expect named_in("{text}\n") == ["1 of A: x vs y"]
   }
 }
+
+test "objects go by name, index signatures by key, and parameters by position" with scenarios {
+  log = """
+    a.ts(1,7): error TS2322: Type 'Promise<\{ a: Box<x>; b: Box<y>; }>' is not assignable to type 'Promise<\{ b: Box<y>; a: Box<z>; }>'.
+    a.ts(2,7): error TS2322: Type '\{ [k: string]: Box<y>; }' is not assignable to type '\{ [k: number]: Box<x>; [key: string]: Box<z>; }'.
+    a.ts(3,7): error TS2322: Type '\{ 'content-type': Box<x>; }' is not assignable to type '\{ id: Box<y>; "content-type": Box<z>; }'.
+    a.ts(4,7): error TS2322: Type '(a: Box<x>, b: Box<y>) => void' is not assignable to type '(b: Box<x>, a: Box<z>) => void'.
+
+    """
+  expect filtered(log) == """
+    a.ts(1,7): error TS2322: Type 'Promise<\{ a: Box<x>; b: Box<y>; }>' is not assignable to type 'Promise<\{ b: Box<y>; a: Box<z>; }>'.
+      differs in argument 1 of Promise: a: Box<x>; b: Box<y>; vs b: Box<y>; a: Box<z>;
+    a.ts(2,7): error TS2322: Type '\{ [k: string]: Box<y>; }' is not assignable to type '\{ [k: number]: Box<x>; [key: string]: Box<z>; }'.
+      differs in argument 1 of Box: y vs z
+    a.ts(3,7): error TS2322: Type '\{ 'content-type': Box<x>; }' is not assignable to type '\{ id: Box<y>; "content-type": Box<z>; }'.
+      differs in argument 1 of Box: x vs z
+    a.ts(4,7): error TS2322: Type '(a: Box<x>, b: Box<y>) => void' is not assignable to type '(b: Box<x>, a: Box<z>) => void'.
+      differs in argument 1 of Box: y vs z
+
+    """
+}

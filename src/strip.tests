@@ -216,3 +216,18 @@ test "names from different namespaces keep them, whatever their arguments are" w
 
     """
 }
+
+test "apostrophes, characters and lifetimes aren't quotes around a type" with scenarios {
+  log = """
+    o'brien/a.h:1:2: error: can't use 'void f(a::Tag<'x'>, T) [with T = int]' here
+    o'brien/a.h:2:2: error: Row doesn't name 'Key' in 'a::Pair<a::Key, a::Row>'
+    error: Row doesn't outlive `a::Ref<'a, a::Key, a::Row>`
+
+    """
+  expect filtered(log, options: "-f -s a::") == """
+    o'brien/a.h:1:2: error: can't use 'void f(Tag<'x'>, int)' here
+    o'brien/a.h:2:2: error: Row doesn't name 'Key' in 'Pair<a::Key, Row>'
+    error: Row doesn't outlive `Ref<'a, Key, a::Row>`
+
+    """
+}

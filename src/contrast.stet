@@ -2,6 +2,7 @@
 import ./bounds
 import ./comparisons { Comparison }
 import ./fields
+import ./partners
 import ./placeholders
 import ./tokens
 import ./tree { Id, Tree }
@@ -46,62 +47,22 @@ pub fn of(edit tree: Tree, found: [Comparison]) -> Contrast {
       contrast.report(tree, difference)
     }
 
-    (lefts, rights) = unpaired(comparison.left, comparison.right, comparison.partners)
-    contrast.open_without_partners(edit tree, lefts, rights, comparison.last_line)
+    contrast.open_without_partners(edit tree, comparison)
   }
 
   contrast
 }
 
-// One name may still be meant for another with the same head, as when an argument is missing. So
-// their differences stay in view, but they aren't named.
-fn Contrast.open_without_partners(
-  edit self,
-  edit tree: Tree,
-  lefts: [Id],
-  rights: [Id],
-  line: Size,
-) {
-  guesses = pairs_by_head(tree, lefts, rights)
-  _ = @line_up(edit tree, guesses, line)
+// A guess may be wrong, so the differences that it leads to stay in view, but aren't named.
+fn Contrast.open_without_partners(edit self, edit tree: Tree, comparison: Comparison) {
+  guesses = partners.guess(tree, comparison.left, comparison.right, comparison.partners)
+  _ = @line_up(edit tree, guesses.by_head, comparison.last_line)
 
   // Names with different heads differ at the very start, but may still share their contents.
-  (other_lefts, other_rights) = unpaired(lefts, rights, guesses)
-  @open_unaligned(tree, other_lefts, other_rights)
-
-  // Java takes a HashMap for a Map, so the real mismatch may be in their arguments.
-  for (left, right) in nearest(other_lefts, other_rights) {
-    (a, b) = (tree.nodes[left].children, tree.nodes[right].children)
-    if a.size == b.size and not wraps(tree, left, right) and not wraps(tree, right, left) {
-      @open_later_mismatches(tree, a, b)
-    }
+  @open_unaligned(tree, guesses.other_lefts, guesses.other_rights)
+  for (left, right) in guesses.by_arguments {
+    @open_later_mismatches(tree, tree.nodes[left].children, tree.nodes[right].children)
   }
-}
-
-fn wraps(tree: Tree, outer: Id, inner: Id) -> Bool {
-  tree.nodes[outer].children.any(child => have_same_shape(tree, child, inner))
-}
-
-fn unpaired(lefts: [Id], rights: [Id], pairs: [(Id, Id)]) -> (List<Id>, List<Id>) {
-  paired = Set.of(pairs.map(pair => pair.0) + pairs.map(pair => pair.1))
-  (lefts.filter(id => not paired.has(id)), rights.filter(id => not paired.has(id)))
-}
-
-fn pairs_by_head(tree: Tree, lefts: [Id], rights: [Id]) -> List<(Id, Id)> {
-  others = rights.group_by(id => copy tree.head_of(id))
-  var pairs = List<(Id, Id)>()
-  for head, names in lefts.group_by(id => copy tree.head_of(id)) {
-    if others.get(head) is some(namesakes) { pairs.append(nearest(names, namesakes)) }
-  }
-
-  pairs
-}
-
-// Pairs names in order. If one side has more, it leaves out those farthest from the other side,
-// since they may just be in an expression or a signature that the message quotes.
-fn nearest(lefts: [Id], rights: [Id]) -> List<(Id, Id)> {
-  count = min(lefts.size, rights.size)
-  List.filled_by(count, at => (lefts[lefts.size - count + at], rights[at]))
 }
 
 // Takes pairs of names with the same head, keeps their differences in view, and returns them.
@@ -110,7 +71,7 @@ fn Contrast.line_up(edit self, edit tree: Tree, names: [(Id, Id)], line: Size) -
   var waiting = names.reversed()
     .map(((left, right)) => Pair { left, right, place: Place { name: left, argument: 0 } })
   while waiting.pop() is some(next) {
-    if have_same_shape(tree, next.left, next.right) {
+    if tree.have_same_shape(next.left, next.right) {
       @share(tree, next.left)
       continue
     }
@@ -193,10 +154,6 @@ fn text_of(tree: Tree, side: [Id]) -> [u8] {
   if side.is_empty() { [] } else { tree.slice(tree.span_of(side)) }
 }
 
-fn have_same_shape(tree: Tree, left: Id, right: Id) -> Bool {
-  tree.nodes[left].shape == tree.nodes[right].shape
-}
-
 // Says whether two nodes have the same text around the same number of children.
 fn have_same_outline(tree: Tree, left: Id, right: Id) -> Bool {
   (lefts, rights) = (outline(tree, left), outline(tree, right))
@@ -218,7 +175,7 @@ fn Contrast.open_in_step(edit self, edit tree: Tree, pair: Pair) -> List<Pair> {
 
   var differing = List<Pair>(), runs = List<Run>(), start = 0
   for argument, left in lefts {
-    if have_same_shape(tree, left, rights[argument]) { continue }
+    if tree.have_same_shape(left, rights[argument]) { continue }
 
     place = if is_name { Place { name: pair.left, argument } } else { pair.place }
     differing.push(Pair { ..pair, left, right: rights[argument], place })
@@ -275,8 +232,7 @@ fn common_ends(tree: Tree, lefts: [Id], rights: [Id]) -> (Size, Size) {
 
 fn common_count(tree: Tree, lefts: [Id], rights: [Id]) -> Size {
   var count = 0
-  while count < min(lefts.size, rights.size)
-      and have_same_shape(tree, lefts[count], rights[count]) {
+  while count < min(lefts.size, rights.size) and tree.have_same_shape(lefts[count], rights[count]) {
     count += 1
   }
 
@@ -352,7 +308,7 @@ fn Contrast.open_later_mismatches(edit self, tree: Tree, left_side: [Id], right_
 
     for index, left in lefts {
       right = rights.get(index) else break
-      if have_same_shape(tree, left, right) { continue }
+      if tree.have_same_shape(left, right) { continue }
 
       if bounds.is_one_sided(tree, left, right) {
         waiting.push((@open_bounds(tree, left), @open_bounds(tree, right)))

@@ -1,5 +1,6 @@
-// Works out which names on the two sides of a comparison stand in the same position. A side isn't
-// always one name: it may be a tuple, a function's type or a list of arguments.
+// Pairs the names on the two sides of a comparison. `find` works out which stand in the same
+// position, and `guess` makes what it can of the rest. A side isn't always one name: it may be a
+// tuple, a function's type or a list of arguments.
 import ./bounds
 import ./fields
 import ./message { Line }
@@ -38,6 +39,57 @@ pub fn find(tree: Tree, left: Side, right: Side) -> List<(Id, Id)> {
 
   pairs.sort_by_int(pair => pair.0)
   pairs
+}
+
+// What may go with what, among the names that have no partner.
+pub data Guesses {
+  // One name may still be meant for another with the same head, as when an argument is missing.
+  by_head: List<(Id, Id)>,
+  // the names that this leaves
+  other_lefts: List<Id>,
+  other_rights: List<Id>,
+  // Those of them that have equally many arguments, since Java takes a HashMap for a Map.
+  by_arguments: List<(Id, Id)>,
+}
+
+// Takes all the names on each side, and the partners that were found among them.
+pub fn guess(tree: Tree, all_lefts: [Id], all_rights: [Id], found: [(Id, Id)]) -> Guesses {
+  (lefts, rights) = unpaired(all_lefts, all_rights, found)
+  by_head = pairs_by_head(tree, lefts, rights)
+  (other_lefts, other_rights) = unpaired(lefts, rights, by_head)
+  by_arguments = nearest(other_lefts, other_rights).filter(((left, right)) => {
+    tree.nodes[left].children.size == tree.nodes[right].children.size
+      and not wraps(tree, left, right)
+      and not wraps(tree, right, left)
+  })
+
+  Guesses { by_head, other_lefts, other_rights, by_arguments }
+}
+
+fn unpaired(lefts: [Id], rights: [Id], pairs: [(Id, Id)]) -> (List<Id>, List<Id>) {
+  paired = Set.of(pairs.map(pair => pair.0) + pairs.map(pair => pair.1))
+  (lefts.filter(id => not paired.has(id)), rights.filter(id => not paired.has(id)))
+}
+
+fn pairs_by_head(tree: Tree, lefts: [Id], rights: [Id]) -> List<(Id, Id)> {
+  others = rights.group_by(id => copy tree.head_of(id))
+  var pairs = List<(Id, Id)>()
+  for head, names in lefts.group_by(id => copy tree.head_of(id)) {
+    if others.get(head) is some(namesakes) { pairs.append(nearest(names, namesakes)) }
+  }
+
+  pairs
+}
+
+// Pairs names in order. If one side has more, it leaves out those farthest from the other side,
+// since they may just be in an expression or a signature that the message quotes.
+fn nearest(lefts: [Id], rights: [Id]) -> List<(Id, Id)> {
+  count = min(lefts.size, rights.size)
+  List.filled_by(count, at => (lefts[lefts.size - count + at], rights[at]))
+}
+
+fn wraps(tree: Tree, outer: Id, inner: Id) -> Bool {
+  tree.nodes[outer].children.any(child => tree.have_same_shape(child, inner))
 }
 
 // A number for a way in through a type's brackets, so that deep ones are quick to compare.

@@ -34,6 +34,11 @@ pub fn Tree.text_of(self, id: Id) -> [u8] { @slice(@nodes[id].span) }
 
 pub fn Tree.head_of(self, id: Id) -> [u8] { @slice(@nodes[id].head) }
 
+// Says whether two nodes are the same, apart from spacing.
+pub fn Tree.have_same_shape(self, left: Id, right: Id) -> Bool {
+  @nodes[left].shape == @nodes[right].shape
+}
+
 // What `slice` returns, for claims, which need a value for every span.
 pub spec fn Tree.bytes_in(self, span: Span) -> [u8] {
   if span.end <= @text.size { @text[span.start..span.end] } else { [] }

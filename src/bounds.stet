@@ -2,6 +2,7 @@
 // comparison. Here the parentheses and the lifetime are called its bound.
 import ./tokens
 import ./tree { Id, Tree }
+import ./view { View }
 
 const opening = "(dyn "
 
@@ -30,11 +31,23 @@ pub fn blanked(text: [u8]) -> List<u8> {
   shown
 }
 
-pub fn is_bounded(tree: Tree, id: Id) -> Bool {
+fn is_bounded(tree: Tree, id: Id) -> Bool {
   text = tree.text_of(id)
   text.starts_with(opening)
     and tree.nodes[id].children.size == 1
     and closing_start(text) is not none
+}
+
+// Keeps an argument's bounds in view, and returns the names and brackets in and beside them.
+pub fn look_past(edit view: View, tree: Tree, argument: Id) -> List<Id> {
+  var parts = List<Id>()
+  tree.walk([argument], id => {
+    enters = tree.nodes[id].kind is :phrase or is_bounded(tree, id)
+    if enters { view.keep(tree, id) } else { parts.push(id) }
+    enters
+  })
+
+  parts
 }
 
 // Says whether one of two arguments has a bound where the other has none.

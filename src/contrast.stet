@@ -6,9 +6,8 @@ import ./partners
 import ./placeholders
 import ./tokens
 import ./tree { Id, Tree }
-
-// Fewer shared arguments in a row are kept apart, so that the reader can count positions.
-const min_run = 4
+import ./unaligned
+import ./view { Run, View }
 
 // The innermost name that a difference is in, and which of its arguments, counting from 0.
 pub data Place { name: Id, argument: Size }
@@ -20,18 +19,13 @@ pub data Difference { place: Place, left: List<Id>, right: List<Id>, line: Size 
 type Findings { differences: List<Difference> = [], lone_bounds: List<Difference> = [] }
 
 pub type Contrast {
-  // The nodes that no alias may hide, since a difference is in them, each with its parts.
-  opened: Map<Id, List<Id>> = Map(),
-  pub readonly shared_spellings: Set<Id> = Set(),
+  pub readonly view: View = View.new(),
   pub readonly differences: List<Difference> = [],
   reported: Set<Summary> = Set(),
 }
 
 // What a difference says, apart from spacing.
 type Summary { head: List<u8>, argument: Size, left: List<Id>, right: List<Id> }
-
-// A range of a node's children that both sides have.
-type Run { start: Size, end: Size }
 
 type Pair { left: Id, right: Id, place: Place, is_in_lone_bound: Bool = false }
 
@@ -59,9 +53,14 @@ fn Contrast.open_without_partners(edit self, edit tree: Tree, comparison: Compar
   _ = @line_up(edit tree, guesses.by_head, comparison.last_line)
 
   // Names with different heads differ at the very start, but may still share their contents.
-  @open_unaligned(tree, guesses.other_lefts, guesses.other_rights)
+  unaligned.keep_outermost(edit @view, tree, guesses.other_lefts, guesses.other_rights)
   for (left, right) in guesses.by_arguments {
-    @open_later_mismatches(tree, tree.nodes[left].children, tree.nodes[right].children)
+    unaligned.keep_by_position(
+      edit @view,
+      tree,
+      tree.nodes[left].children,
+      tree.nodes[right].children,
+    )
   }
 }
 
@@ -72,7 +71,7 @@ fn Contrast.line_up(edit self, edit tree: Tree, names: [(Id, Id)], line: Size) -
     .map(((left, right)) => Pair { left, right, place: Place { name: left, argument: 0 } })
   while waiting.pop() is some(next) {
     if tree.have_same_shape(next.left, next.right) {
-      @share(tree, next.left)
+      @view.share(tree, next.left)
       continue
     }
 
@@ -86,7 +85,7 @@ fn Contrast.line_up(edit self, edit tree: Tree, names: [(Id, Id)], line: Size) -
       }
     } else {
       difference = @open_difference(edit tree, pair, line)
-      if not is_explained(text_of(tree, difference.left), text_of(tree, difference.right)) {
+      if not is_explained(tree.text_across(difference.left), tree.text_across(difference.right)) {
         found.differences.push(difference)
       }
     }
@@ -102,26 +101,14 @@ fn Pair.as_difference(self, line: Size) -> Difference {
 // Makes a phrase for each side, with the same text, and the children that it would have with no
 // bounds.
 fn Contrast.without_bounds(edit self, edit tree: Tree, pair: Pair) -> Pair {
-  lefts = @open_bounds(tree, pair.left)
-  rights = @open_bounds(tree, pair.right)
+  lefts = bounds.look_past(edit @view, tree, pair.left)
+  rights = bounds.look_past(edit @view, tree, pair.right)
   Pair {
     left: tree.add_phrase(tree.nodes[pair.left].span, lefts),
     right: tree.add_phrase(tree.nodes[pair.right].span, rights),
     place: pair.place,
     is_in_lone_bound: true,
   }
-}
-
-// Keeps an argument's bounds in view, and returns the names and brackets in and beside them.
-fn Contrast.open_bounds(edit self, tree: Tree, argument: Id) -> List<Id> {
-  var parts = List<Id>()
-  tree.walk([argument], id => {
-    enters = tree.nodes[id].kind is :phrase or bounds.is_bounded(tree, id)
-    if enters { @opened[id] = tree.nodes[id].children } else { parts.push(id) }
-    enters
-  })
-
-  parts
 }
 
 fn is_explained(left: [u8], right: [u8]) -> Bool {
@@ -148,10 +135,6 @@ fn Contrast.report(edit self, tree: Tree, take difference: Difference) {
 
   @reported.add(summary)
   @differences.push(difference)
-}
-
-fn text_of(tree: Tree, side: [Id]) -> [u8] {
-  if side.is_empty() { [] } else { tree.slice(tree.span_of(side)) }
 }
 
 // Says whether two nodes have the same text around the same number of children.
@@ -184,8 +167,8 @@ fn Contrast.open_in_step(edit self, edit tree: Tree, pair: Pair) -> List<Pair> {
   }
 
   runs.push(Run { start, end: lefts.size })
-  @open(edit tree, pair.left, runs)
-  @open(edit tree, pair.right, runs)
+  @view.keep_and_share(edit tree, pair.left, runs)
+  @view.keep_and_share(edit tree, pair.right, runs)
   differing
 }
 
@@ -205,7 +188,7 @@ fn Contrast.open_difference(edit self, edit tree: Tree, pair: Pair, line: Size) 
     }
 
     for (id, count) in [(pair.left, lefts.size), (pair.right, rights.size)] {
-      @open(edit tree, id, [
+      @view.keep_and_share(edit tree, id, [
         Run { start: 0, end: before },
         Run { start: count - after, end: count },
       ])
@@ -218,10 +201,7 @@ fn Contrast.open_difference(edit self, edit tree: Tree, pair: Pair, line: Size) 
     }
   }
 
-  @open_unaligned(tree, difference.left, difference.right)
-  @open_first_mismatch(tree, difference.left, difference.right)
-  @open_first_mismatch(tree, difference.right, difference.left)
-  @open_later_mismatches(tree, difference.left, difference.right)
+  unaligned.keep_mismatches(edit @view, tree, difference.left, difference.right)
   difference
 }
 
@@ -237,131 +217,4 @@ fn common_count(tree: Tree, lefts: [Id], rights: [Id]) -> Size {
   }
 
   count
-}
-
-// Shares what's on both sides, either whole or one level down, as X is in `X` and `Option<X>`, and
-// keeps the rest in view.
-fn Contrast.open_unaligned(edit self, tree: Tree, lefts: [Id], rights: [Id]) {
-  for (side, other) in [(lefts, rights), (rights, lefts)] {
-    others = outer_shapes(tree, other)
-    for id in side {
-      if others.has(tree.nodes[id].shape) {
-        @share(tree, id)
-        continue
-      }
-
-      @opened[id] = tree.nodes[id].children
-      for child in tree.nodes[id].children {
-        if others.has(tree.nodes[child].shape) { @share(tree, child) }
-      }
-    }
-  }
-}
-
-// Returns the shapes of these nodes and of their children.
-fn outer_shapes(tree: Tree, ids: [Id]) -> Set<Id> {
-  var shapes = Set<Id>()
-  for id in ids {
-    shapes.add(tree.nodes[id].shape)
-    for child in tree.nodes[id].children { shapes.add(tree.nodes[child].shape) }
-  }
-
-  shapes
-}
-
-// Keeps in view the first token where `side` departs from `other`, however deep it is, unless it's
-// in a piece that they share. If that token is in a bound, the next mismatch stays in view too.
-fn Contrast.open_first_mismatch(edit self, tree: Tree, side: [Id], other: [Id]) {
-  if side.is_empty() { return }
-
-  start = tree.span_of(side).start
-  (text, other_text) = (text_of(tree, side), text_of(tree, other))
-  places = [
-    tokens.first_mismatch(text, other_text),
-    tokens.first_mismatch(bounds.blanked(text), bounds.blanked(other_text)),
-  ].filter_map(offset => start + try offset)
-
-  others = outer_shapes(tree, other)
-  tree.walk(side, id => {
-    node = tree.nodes[id]
-    is_around =
-      places.any(at => node.span.start <= at < node.span.end) and not others.has(node.shape)
-    if is_around { @opened[id] = node.children }
-    is_around
-  })
-}
-
-// An extra argument or a `*` mustn't hide the differences beside it. So this pairs the two sides by
-// position, or fields by name, and goes on into each pair whose heads are the same. What both sides
-// have may shrink.
-fn Contrast.open_later_mismatches(edit self, tree: Tree, left_side: [Id], right_side: [Id]) {
-  var waiting: List<(List<Id>, List<Id>)> = [(left_side, right_side)]
-  while waiting.pop() is some((lefts, rights)) {
-    for id in unshared(tree, lefts, rights) + unshared(tree, rights, lefts) {
-      @opened[id] = tree.nodes[id].children
-    }
-
-    if fields.pairs(tree, lefts, rights) is some(by_name) {
-      waiting.extend(by_name)
-      continue
-    }
-
-    for index, left in lefts {
-      right = rights.get(index) else break
-      if tree.have_same_shape(left, right) { continue }
-
-      if bounds.is_one_sided(tree, left, right) {
-        waiting.push((@open_bounds(tree, left), @open_bounds(tree, right)))
-      } else if tree.head_of(left) == tree.head_of(right)
-          or fields.are_optional_method(tree, left, right) {
-        waiting.push((tree.nodes[left].children, tree.nodes[right].children))
-      } else if tree.nodes[left].kind is :phrase {
-        waiting.push((tree.nodes[left].children, [right]))
-      } else if tree.nodes[right].kind is :phrase {
-        waiting.push(([left], tree.nodes[right].children))
-      }
-    }
-  }
-}
-
-fn unshared(tree: Tree, side: [Id], other: [Id]) -> List<Id> {
-  others = outer_shapes(tree, other)
-  side.filter(id => not others.has(tree.nodes[id].shape))
-}
-
-fn Contrast.share(edit self, tree: Tree, id: Id) { @shared_spellings.add(tree.nodes[id].spelling) }
-
-// Keeps a node in view, and shares the children in `runs`. A long run becomes one piece, unless the
-// node is in a second comparison, whose difference that piece might cover.
-fn Contrast.open(edit self, edit tree: Tree, id: Id, runs: [Run]) {
-  children = copy tree.nodes[id].children
-  may_join = tree.nodes[id].kind is not :phrase and not @opened.has(id)
-  var parts = List<Id>(), done = 0
-  for run in runs {
-    members = children[run.start..run.end]
-    for member in members { @share(tree, member) }
-    if may_join and members.size >= min_run {
-      joined = tree.add_phrase(tree.span_of(members), members)
-      @share(tree, joined)
-      parts.extend(children[done..run.start])
-      parts.push(joined)
-      done = run.end
-    }
-  }
-
-  parts.extend(children[done..])
-  @opened[id] = parts
-}
-
-// Returns the outermost nodes at or below `roots` that an alias may replace.
-pub fn Contrast.replaceable(self, roots: [Id]) -> List<Id> {
-  var found = List<Id>(), waiting = roots.reversed()
-  while waiting.pop() is some(id) {
-    match @opened.get(id) {
-      some(parts) => waiting.append(parts.reversed())
-      none => found.push(id)
-    }
-  }
-
-  found
 }

@@ -115,7 +115,7 @@ fn print(tree: Tree, segments: [Segment], marks: Contrast, line_break: Str) -> L
     :added(_) => []
   })
 
-  choice = choose.aliases_for(tree, shown, marks.shared_spellings)
+  choice = choose.aliases_for(tree, shown, marks.view.shared_spellings)
   Draft { text, parts } = draft(tree, segments, choice)
 
   dollars = max(notation.dollars_for(tree.text), notation.dollars_for(text))
@@ -163,7 +163,7 @@ fn lay_out(parsed: Message, marks: Contrast) -> List<Segment> {
     invariant own_lines(segments, parsed.tree.text)
       == parsed.tree.text[..message.end_of(parsed.lines[..index])]
 
-    segments.push(:line(line.span, marks.replaceable(line.names)))
+    segments.push(:line(line.span, marks.view.replaceable(line.names)))
 
     // Nothing may come between a message and the source code that it points to.
     if parsed.lines.get(index + 1)?.role is some(:excerpt | :label) { continue }
@@ -199,7 +199,7 @@ fn describe(edit segments: List<Segment>, tree: Tree, marks: Contrast, differenc
 
 fn side(tree: Tree, marks: Contrast, ids: [Id]) -> Segment {
   if ids.is_empty() { return :added("(nothing)".bytes) }
-  :quoted(tree.span_of(ids), marks.replaceable(ids))
+  :quoted(tree.span_of(ids), marks.view.replaceable(ids))
 }
 
 fn line_break_of(text: [u8]) -> Str {

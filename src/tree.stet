@@ -51,6 +51,11 @@ pub fn Tree.span_of(self, ids: [Id]) -> Span {
   Span { start: @nodes[ids[0]].span.start, end: @nodes[ids[ids.size - 1]].span.end }
 }
 
+// Returns the text from the first of these nodes to the last, which is empty if there are none.
+pub fn Tree.text_across(self, ids: [Id]) -> [u8] {
+  if ids.is_empty() { [] } else { @slice(@span_of(ids)) }
+}
+
 // Returns the parts of `span` before, between and after the given nodes.
 pub fn Tree.gaps(self, span: Span, inner: [Id]) -> List<Span> {
   var gaps = List<Span>(), start = span.start

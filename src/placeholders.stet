@@ -1,5 +1,6 @@
 // A compiler doesn't always spell a type out. It writes `...` for a part that's too long, and rustc
 // has `_`, `{integer}` and `{float}` for one that it hasn't inferred.
+import ./bounds
 import ./tokens
 
 const integers: List<Text> = [
@@ -9,7 +10,12 @@ const integers: List<Text> = [
 const floats: List<Text> = ["f16", "f32", "f64", "f128"]
 
 // Says whether two types part ways at a placeholder, so that they may well be the same.
+// Bounds don't count, so `(dyn Fn() -> _ + 'a)` parts from `dyn Fn() -> u8` at its `_`.
 pub fn may_explain(left: [u8], right: [u8]) -> Bool {
+  part_at_placeholder(bounds.blanked(left).trim(), bounds.blanked(right).trim())
+}
+
+fn part_at_placeholder(left: [u8], right: [u8]) -> Bool {
   left_at = tokens.first_mismatch(left, right) else return false
   right_at = tokens.first_mismatch(right, left) else return false
   stands_for(left, left_at, right[right_at..]) or stands_for(right, right_at, left[left_at..])

@@ -3,6 +3,7 @@
 // at the top, where the texts first part, and under each pair of nodes that seem to go together.
 import ./bounds
 import ./fields
+import ./lone_bounds
 import ./tokens
 import ./tree { Id, Tree }
 import ./view { View }
@@ -72,9 +73,12 @@ pub fn keep_by_position(edit view: View, tree: Tree, left_side: [Id], right_side
       right = rights.get(index) else break
       if tree.have_same_shape(left, right) { continue }
 
-      if bounds.is_one_sided(tree, left, right) {
+      if lone_bounds.is_one_sided(tree, left, right) {
         waiting.push(
-          (bounds.look_past(edit view, tree, left), bounds.look_past(edit view, tree, right))
+          (
+            lone_bounds.look_past(edit view, tree, left),
+            lone_bounds.look_past(edit view, tree, right),
+          )
         )
       } else if tree.head_of(left) == tree.head_of(right)
           or fields.are_optional_method(tree, left, right) {

@@ -2,6 +2,7 @@
 import ./lines
 import ./message { Line, Message }
 import ./partners { Side }
+import ./quotes
 import ./sentence { Sentence }
 import ./tokens { Span }
 import ./tree { Id, Tree }
@@ -143,8 +144,8 @@ fn ends_with_pivot(text: [u8]) -> Bool {
 
 // A side without brackets has no name to split at, as in `from 'int' to 'Row' {aka 'vector<T>'}`.
 fn compares_an_aka(said: Sentence) -> Bool {
-  first_quote =
-    said.text.find_all_bytes("'").first_where(at => lines.is_quote(said.text, at)) else return false
+  first_quote = said.text.find_all_bytes("'").first_where(at => quotes.is_mark_at(said.text, at))
+    else return false
   last_quote = said.text.find_last('\'') else return false
   not said.aka_positions().is_empty()
     and not said.text.contains(" as 'this' ")  // GCC quotes it, but it isn't a type.

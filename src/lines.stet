@@ -1,5 +1,6 @@
 // Recognizes the kinds of line that compilers and build tools print. A line comes here without its
 // stamp.
+import ./quotes
 import ./tokens
 
 pub type Role =
@@ -64,7 +65,7 @@ fn starts_with_path(line: [u8]) -> Bool {
 
   is_message = location_size(line) > 0 or is_lead_in(line, location_end: 0)
   signs = [has_extension(front), has_slash(front), is_message]
-  before_types(front) == front and signs.count(is_there => is_there) >= 2
+  quotes.before_types(front) == front and signs.count(is_there => is_there) >= 2
 }
 
 // MSVC's `(3,5)` may follow it.
@@ -90,7 +91,7 @@ fn frames_excerpt(line: [u8]) -> Bool {
 
 // Looks for a field such as `fatal error:`, `error[E0308]:` or `note:` ahead of the first quote.
 fn role_by_severity(message: [u8]) -> Role? {
-  fields = before_types(message).split_bytes(": ")
+  fields = quotes.before_types(message).split_bytes(": ")
   for field in fields[..fields.size - 1] {
     words = field.words_n(4)
     if words.size > 3 { continue }
@@ -102,23 +103,6 @@ fn role_by_severity(message: [u8]) -> Role? {
   }
 
   none
-}
-
-fn before_types(line: [u8]) -> [u8] {
-  for at, byte in line {
-    if is_quote(line, at) or byte == '<' { return line[..at] }
-  }
-
-  line
-}
-
-// An apostrophe straight after a word, as in `o'brien/a.cpp`, opens no quoted text.
-pub fn is_quote(line: [u8], at: Size) -> Bool {
-  match line[at..] {
-    ['\'', ..] | [0xe2, 0x80, 0x99, ..] => at == 0 or not tokens.is_word_byte(line[at - 1])
-    ['"' | '`', ..] => true
-    text => tokens.quote_size(text) is not none
-  }
 }
 
 fn is_any_of(word: [u8], choices: [Str]) -> Bool {
@@ -133,7 +117,7 @@ fn is_lead_in(line: [u8], location_end: Size) -> Bool {
   if location_end > 0 and line.trim_start().starts_with("from ") { return true }
   if line.trim_start().starts_with("inlined from ") { return true }
 
-  sentence = before_types(line)
+  sentence = quotes.before_types(line)
   [": In ", ": in function ", ": At global scope", ": At top level"].any(s => sentence.contains(s))
 }
 
@@ -163,7 +147,7 @@ fn location_size(line: [u8]) -> Size {
         at = line.skip(at + 1, msvc_position_bytes)
         if line[at..].starts_with("):") { return at + 2 }
       }
-      _ if is_quote(line, at) => break
+      _ if quotes.is_mark_at(line, at) => break
       _ => at += 1
     }
   }

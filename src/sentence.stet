@@ -1,10 +1,11 @@
 // A line reduced to its wording, so that it can be searched. It's in lower case and has no colors,
 // each name is a single byte, strings have no words, and every quotation mark is `'`.
 import ./message { Line }
+import ./quotes
 import ./tokens { Span }
 import ./tree { Id, Tree }
 
-const blank: u8 = '_'  // stands for a name, or for a byte of a string
+const blank: u8 = '_'  // stands for a name
 
 pub type Sentence {
   pub readonly text: List<u8>,
@@ -28,7 +29,7 @@ pub fn of(tree: Tree, line: Line) -> Sentence {
   }
 
   var text = verbatim.replace("`", "'")
-  blank_strings(edit text)
+  quotes.blank_strings(edit text)  // so that they can't pass for the compiler's words
   Sentence { text: text.replace("\"", "'"), verbatim, names: line.names, positions, gaps }
 }
 
@@ -38,22 +39,6 @@ fn add_words(edit text: List<u8>, words: [u8]) {
     quote_size = tokens.quote_size(words[at..])
     text.push(if quote_size is not none { '\'' } else { words[at].lower_ascii() })
     at += quote_size else 1
-  }
-}
-
-// A string in a quoted expression can say anything, and mustn't pass for the compiler's words.
-pub fn blank_strings(edit text: List<u8>) {
-  var at = 0
-  while at < text.size {
-    match text[at..] {
-      ['\'', '"', '\'', ..] | ['\\', '"', '\'', ..] => at += 2  // a character, and not a string
-      ['"', ..] => {
-        size = tokens.literal_size(text[at..]) else return
-        for edit byte in text[at + 1..at + size - 1] { byte = blank }
-        at += size
-      }
-      _ => at += 1
-    }
   }
 }
 

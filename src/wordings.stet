@@ -1,5 +1,6 @@
 // The wordings that README.md lists, in which it's known just where the two compared types are.
 // Each `text` here is that of a Sentence.
+import ./quotes
 import ./sentence { Sentence }
 import ./tokens { Span }
 
@@ -135,11 +136,11 @@ fn type_at(text: [u8], start: Size, link: Str? = none) -> Span {
     match rest {
       ['(' | '[' | '{', ..] => depth += 1
       [')' | ']' | '}', ..] if depth > 0 => depth -= 1
-      // A type can have quotes inside, as in 'on' | 'off' or MSVC's `anonymous namespace'::Widget.
-      ['\'', 'a'..='z' | '0'..='9', ..] if depth == 0 and text[start..at] is ['\''] | [.., ' '] =>
-        at += rest[1..].find('\'').map(size => size + 1) else 0
-      ['\'', 'a'..='z' | '0'..='9', ..] | ['\'', ':', ':', ..] => {}
-      ['\'', ..] if depth == 0 and at > start => is_closed = true
+      ['\'', ..] if depth == 0 => match quotes.role_in_type(text[start..at], after: rest[1..]) {
+        :opens_literal => at += rest[1..].find('\'').map(size => size + 1) else 0
+        :closes_type => is_closed = true
+        :other => {}
+      }
       // These marks come in pairs, around the whole type or around a string in it.
       ['"' | '`', ..] => {
         if at == start { is_closed = true }

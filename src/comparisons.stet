@@ -1,5 +1,5 @@
 // Finds where a message sets one type against another, from the words around them.
-import ./lines
+import ./file_names
 import ./message { Line, Message }
 import ./partners { Side }
 import ./quotes
@@ -42,7 +42,8 @@ pub fn find(parsed: Message) -> List<Comparison> {
 
     gaps = words_between_names(parsed.tree, line)
     is_continued = above is not none and continues_line_above(gaps[0])
-    has_cue = after_path(gaps[0]).any(is_cue) or gaps[1..].any(words => words.any(is_cue))
+    has_cue =
+      file_names.words_after(gaps[0]).any(is_cue) or gaps[1..].any(words => words.any(is_cue))
     may_compare = is_continued or has_cue or gaps.any(words => words.any(wordings.is_keyword))
     if not may_compare { continue }
 
@@ -158,13 +159,6 @@ fn words_between_names(tree: Tree, line: Line) -> List<Words> {
   tree.gaps(line.body, line.names).map(gap => {
     tokens.without_colors(tree.slice(gap)).words().map(word => word.lower_ascii())
   })
-}
-
-// The words of a folder's name, as in `02 - assignments/a.cpp:3:5:`, aren't the compiler's.
-fn after_path(words: [List<u8>]) -> [List<u8>] {
-  end = words.find_where(word => word.ends_with(":")) else return words
-  last = words[..end + 1].find_last_where(word => lines.has_slash(word)) else return words
-  words[last + 1..]
 }
 
 fn split_at_pivots(names: [Id], gaps: [Words]) -> List<List<Id>> {

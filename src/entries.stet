@@ -1,7 +1,7 @@
 // Decides which entries of a clause are filled in, and which stay.
 import ./brackets { blank }
 import ./clauses { Clause, Entry }
-import ./parse
+import ./file_names
 import ./tokens { Span }
 
 // The names that are filled in, each with the position of its entry.
@@ -149,17 +149,11 @@ fn is_whole(text: [u8], word: Span) -> Bool {
 }
 
 // Blanks out what filling has to leave alone: another clause, whose names are its own, and a file
-// name, which has a dot in it and a line number after it.
+// name.
 fn changeable_part(text: [u8]) -> List<u8> {
   var shown = balanced(brackets.blank_inside(text, rest => rest.starts_with("[with ")))
-  var start = 0
-  for at, byte in text {
-    if parse.is_file_name_byte(byte) or byte is '/' | '\\' { continue }
-    if text[at..] is [':', '0'..='9', ..] and text[start..at].has('.') {
-      for edit each in shown[start..at] { each = blank }
-    }
-
-    start = at + 1
+  for path in file_names.with_line_numbers(text) {
+    for edit each in shown[path.start..path.end] { each = blank }
   }
 
   shown

@@ -1,5 +1,6 @@
 // Recognizes the kinds of line that compilers and build tools print. A line comes here without its
 // stamp.
+import ./file_names
 import ./quotes
 import ./tokens
 
@@ -14,13 +15,9 @@ pub type Role =
 
 const blanks = ascii_set(" \t")
 const digits = ascii_set("0123456789")
-const position_bytes = ascii_set("0123456789:")
-const msvc_position_bytes = ascii_set("0123456789,")
 const counter_bytes = ascii_set("0123456789 %/")
 const underline_bytes = ascii_set("^~ \t")
 const skipped_lines_bytes = ascii_set(". |")
-const extension_bytes = ascii_set_where(c => c is 'a'..='z' | 'A'..='Z' | '0'..='9' | '+')
-const code_signs: List<Text> = [";", "=", "\{", "|", "*", "//", " /", "  ", "\t"]
 
 pub fn role_of(raw_line: [u8]) -> Role {
   plain = tokens.without_colors(raw_line)
@@ -30,7 +27,7 @@ pub fn role_of(raw_line: [u8]) -> Role {
 
   if line.trim_start().starts_with("|") { return :label }
 
-  location_end = location_size(line)
+  location_end = file_names.location_size(line)
   message = line[location_end..]
   if role_by_severity(message) is some(role) { return role }
   if is_lead_in(line, location_end) { return :lead_in }
@@ -55,26 +52,8 @@ fn is_suggested_edit(line: [u8]) -> Bool {
   number_end = text.skip(0, digits)
   number_end > 0
     and text[number_end..].trim_start() is ['+' | '-' | '~', ' ', ..]
-    and not starts_with_path(text)
+    and not file_names.starts_line(text)
 }
-
-// Tells `01 - intro/a.cpp:2:9: …` from a suggested edit, by what's in front of the first colon.
-fn starts_with_path(line: [u8]) -> Bool {
-  (front, some(rest)) = line.cut(':') else return false
-  if rest.starts_with(":") or code_signs.any(sign => front.contains(sign)) { return false }
-
-  is_message = location_size(line) > 0 or is_lead_in(line, location_end: 0)
-  signs = [has_extension(front), has_slash(front), is_message]
-  quotes.before_types(front) == front and signs.count(is_there => is_there) >= 2
-}
-
-// MSVC's `(3,5)` may follow it.
-fn has_extension(path: [u8]) -> Bool {
-  (_, some(ending)) = path.cut_last('.') else return false
-  ending[ending.skip(0, extension_bytes)..] is [] | ['(', '0'..='9', ..]
-}
-
-pub fn has_slash(text: [u8]) -> Bool { text.has('/') or text.has('\\') }
 
 fn is_underline(line: [u8]) -> Bool {
   not line.is_empty() and line.skip(0, underline_bytes) == line.size
@@ -86,7 +65,7 @@ fn frames_excerpt(line: [u8]) -> Bool {
 
   text = line.trim_start()
   location = text.strip_prefix("--> ") else text.strip_prefix("::: ") else return false
-  location_size(location) == location.size
+  file_names.location_size(location) == location.size
 }
 
 // Looks for a field such as `fatal error:`, `error[E0308]:` or `note:` ahead of the first quote.
@@ -116,9 +95,7 @@ fn is_lead_in(line: [u8], location_end: Size) -> Bool {
   if location_end > 0 and line[location_end..].starts_with("  ") { return true }
   if location_end > 0 and line.trim_start().starts_with("from ") { return true }
   if line.trim_start().starts_with("inlined from ") { return true }
-
-  sentence = quotes.before_types(line)
-  [": In ", ": in function ", ": At global scope", ": At top level"].any(s => sentence.contains(s))
+  file_names.is_followed_by_scope(line)
 }
 
 // Matches `[ 50%] …`, `[3/10] …`, `make[1]: …`, Cargo's status and the echo of a compile command.
@@ -128,31 +105,7 @@ fn is_progress(line: [u8]) -> Bool {
   first_word = line.words().first() else return false
   (tool, _) = first_word.trim_end_chars(":").cut('[')
   if is_any_of(tool, ["make", "gmake", "ninja", "Compiling", "Checking"]) { return true }
-  not blanks.has(line[0]) and location_size(line) == 0 and line.contains(" -o ")
-}
-
-// Returns the size of a leading `a.cpp:3:5:` or `a.cpp(3,5):`, along with any words before it,
-// or 0. That covers a file name with spaces or brackets in it.
-fn location_size(line: [u8]) -> Size {
-  var at = 0
-  while at < line.size {
-    match line[at..] {
-      [':', ' ', ..] => break
-      [':', '0'..='9', ..] => {
-        at = line.skip(at, position_bytes)
-        if line[at - 1] == ':' or line[at..].starts_with(" - ") { return at }
-        if line[at..] is [] | [',' | '\r' | '\n', ..] { return at }
-      }
-      ['(', '0'..='9', ..] => {
-        at = line.skip(at + 1, msvc_position_bytes)
-        if line[at..].starts_with("):") { return at + 2 }
-      }
-      _ if quotes.is_mark_at(line, at) => break
-      _ => at += 1
-    }
-  }
-
-  0
+  not blanks.has(line[0]) and file_names.location_size(line) == 0 and line.contains(" -o ")
 }
 
 // Returns the position from which types may be shortened, or none if the whole line has to stay.
@@ -162,7 +115,7 @@ pub fn message_start(line: [u8], role: Role) -> Size? {
     // Shortening any label but the last would move the ones after it.
     :label => line.trim_end().find_last_bytes("  ") else 0
     :headline | :lead_in | :note | :detail =>
-      tokens.size_with_colors(line, location_size(tokens.without_colors(line)))
+      tokens.size_with_colors(line, file_names.location_size(tokens.without_colors(line)))
   }
 }
 
@@ -174,7 +127,7 @@ pub fn role_before(line: [u8], next_line: [u8]) -> Role {
 // Says whether a line starts with its location, with no indentation. Source code hardly ever does.
 pub fn starts_with_location(raw_line: [u8]) -> Bool {
   line = tokens.without_colors(raw_line)
-  location_size(line) > 0 and not blanks.has(line[0])
+  file_names.location_size(line) > 0 and not blanks.has(line[0])
 }
 
 pub fn is_underlined_by(next_line: [u8]) -> Bool {

@@ -1,5 +1,6 @@
 // Finds the bracketed names in a line. It never fails: brackets that don't pair up are plain text,
 // and any whole names between them are still found.
+import ./file_names
 import ./tokens { Span }
 import ./tree { Id, Kind, Tree }
 
@@ -87,27 +88,12 @@ fn Parser.close(edit self, edit tree: Tree, at: Size) {
   id = tree.add_group(frame.kind, frame.head, at + 1, arguments)
   @groups.truncate(frame.first_group)
 
-  if frame.kind is :name and @is_in_path(tree.text, tree.nodes[id].span) {
-    return @leave_path(tree, tree.nodes[id].span)
+  span = tree.nodes[id].span
+  if frame.kind is :name and file_names.is_around(tree.text, @line, span, @path_end) {
+    return @leave_path(tree, span)
   }
 
   @groups.push(id)
-}
-
-// Says whether a name is part of a path, as in `gen/vec<int>`, `page[id].tsx` or `vec<int>:12`. A
-// capital after a dot is a member, as in `Array<Int>.Index`.
-fn Parser.is_in_path(self, text: [u8], name: Span) -> Bool {
-  start = @file_name_start(text, name.start)
-  if start == @path_end or text[@line.start..start].last() is some('/' | '\\') { return true }
-
-  for at in name.end..@line.end {
-    match text[at..@line.end] {
-      ['/' | '\\', ..] | ['.', 'a'..='z' | '0'..='9', ..] | [':', '0'..='9', ..] => return true
-      rest => if not is_file_name_byte(rest[0]) or tokens.quote_size(rest) is not none { break }
-    }
-  }
-
-  false
 }
 
 // Leaves a name as text, along with any that its file name began with, as in `a<b>-c<d>.h`.
@@ -117,20 +103,10 @@ fn Parser.leave_path(edit self, tree: Tree, name: Span) {
 
   var start = name.start
   while @groups.last() is some(id)
-      and tree.nodes[id].span.end == @file_name_start(tree.text, start) {
+      and tree.nodes[id].span.end == file_names.start_before(tree.text, @line, start) {
     start = tree.nodes[id].span.start
     @groups.truncate(@groups.size - 1)
   }
-}
-
-// Goes back from `end` over the bytes that a file name may have.
-fn Parser.file_name_start(self, text: [u8], end: Size) -> Size {
-  for at in reverse @line.start..end {
-    if tokens.quote_size(text[at..end]) is some(size) { return at + size }
-    if not is_file_name_byte(text[at]) { return at + 1 }
-  }
-
-  @line.start
 }
 
 // Divides what's between a pair of brackets at its commas. `groups` are the nodes in there.
@@ -154,8 +130,4 @@ fn add_arguments(edit tree: Tree, inside: Span, commas: [Size], groups: [Id]) ->
 fn trimmed(text: [u8], span: Span) -> Span {
   start = span.end - text[span.start..span.end].trim_start().size
   Span { start, end: start + text[start..span.end].trim_end().size }
-}
-
-pub fn is_file_name_byte(byte: u8) -> Bool {
-  byte is 'a'..='z' | 'A'..='Z' | '0'..='9' | '_' | '-' | '+' | '.' or byte >= 0x80
 }

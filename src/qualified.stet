@@ -1,6 +1,7 @@
 // Finds the qualified names in a line, such as `std::byte`, `java.util.Map` or just `Key`. What's
 // in a string or a file name isn't one, and nor is what follows `::` or a dot.
 import ./apart
+import ./file_names
 import ./tokens { Kind, Span }
 
 type Token { kind: Kind, span: Span }
@@ -8,11 +9,11 @@ type Token { kind: Kind, span: Span }
 // `bracketed` are the line's outermost names, and `quoted` are its quoted texts, both in order.
 pub fn in_line(line: [u8], bracketed: [Span], quoted: [Span]) -> List<Span> {
   found = tokens_of(line, bracketed, quoted)
-  files = file_names(line, found)
+  paths = paths_in(line, found)
   var names = List<Span>()
   for index, token in found {
     if token.kind is not :word or line[token.span.start].is_digit() { continue }
-    if continues_name(line, found[..index], token) or apart.starts_in(token.span, files) {
+    if continues_name(line, found[..index], token) or apart.starts_in(token.span, paths) {
       continue
     }
 
@@ -74,21 +75,13 @@ fn continues_name(line: [u8], before: [Token], word: Token) -> Bool {
   }
 }
 
-fn file_names(line: [u8], found: [Token]) -> List<Span> {
+fn paths_in(line: [u8], found: [Token]) -> List<Span> {
   runs = found.split_where(token => {
-    token.kind is not :word | :joiner and line[token.span.start] is not '/' | '\\' | '-' | '+' | '@'
+    token.kind is not :word | :joiner and not file_names.is_separator(line[token.span.start])
   })
 
   runs.filter_map(run => {
     span = Span { start: (try run.first()).span.start, end: (try run.last()).span.end }
-    if is_file_name(line, span) { span } else { none }
+    if file_names.is_at(line, span) { span } else { none }
   })
-}
-
-// One sign isn't enough, as `model.User`, `std::num/2` and `std::byte(1)` show.
-fn is_file_name(line: [u8], span: Span) -> Bool {
-  text = line[span.start..span.end]
-  has_line_number = line[span.end..] is [':' | '(', '0'..='9', ..]
-  signs = [text.has('.'), text.has('/') or text.has('\\'), has_line_number]
-  signs.count(is_there => is_there) >= 2
 }

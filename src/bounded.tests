@@ -1,7 +1,7 @@
 // Compares rustc's `(dyn A + 'static)` with a plain `dyn A`.
 import server/scenarios
 import ./command { filtered }
-import ./reader { headline_of, named_in }
+import ./reader { headline_of, named_in, shortened }
 import ./samples { listing }
 
 test "a closure's parameter isn't compared with its result" with scenarios {
@@ -100,7 +100,7 @@ test "the real mismatch stays in view, even if the types around it don't line up
     "`Rc<LEFT, Pool>`, found `Rc<RIGHT>`",
     "`Rc<&mut LEFT>`, found `Rc<&RIGHT>`",
   ] {
-    shown = headline_of(mismatch(one, two, layers, wording))
+    shown = headline_of(shortened(mismatch(one, two, layers, wording)))
     expect shown.contains("ONE") and shown.contains("TWO")
   }
 }

@@ -1,6 +1,6 @@
 // Generates two types that differ in several places, and compares them with and without a table.
-import ./reader { read_back, shortened }
-import ./samples { Allocator, Type, listing, spelled, standardized, vector_table }
+import ./reader { headline_of, read_back, shortened }
+import ./samples { Allocator, Side, Type, listing, spelled, standardized, vector_table }
 
 // Both sides of a comparison at once.
 type Both =
@@ -10,8 +10,6 @@ type Both =
   | function(Both, Both)
   | pointer(Both, Side?)  // on both sides, or just on one
   | vector(Both, Allocator, Allocator)
-
-type Side = left | right
 
 // Spells one side. Each place where the sides differ has a number, as in `left_1_` and `right_1_`.
 type Speller { side: Side, is_even: Bool, count: Int = 0, pieces: List<Text> = [] }
@@ -61,7 +59,8 @@ fn compared(
 }
 
 fn expect_in_view(output: Str, count: Int) {
-  shown = output.lines().first_where(line => line.starts_with("error: ")) else panic("lost")
+  shown = headline_of(output)
+  expect shown.starts_with("error: ")
   for number in 1..=count {
     expect shown.contains("<left_{number}_>") and shown.contains("<right_{number}_>")
   }

@@ -1,5 +1,6 @@
 import server/scenarios
 import ./command { filtered }
+import ./samples { table_of }
 
 const std_table = """
   std::vector<T, A = std::allocator<T>>
@@ -8,8 +9,7 @@ const std_table = """
   """
 
 fn filled(text: Str) -> Text {
-  var known = Table.new()
-  known.add_lines("vec<T, A = alloc<T>>\nbox<T, A = Global>")
+  known = table_of("vec<T, A = alloc<T>>\nbox<T, A = Global>")
   error(text, known).utf8_lossy()
 }
 

@@ -4,7 +4,7 @@ import server/scenarios
 import ./command { filtered }
 import ./defaults { Table }
 import ./fill
-import ./samples { Type, spelled, standardized, vector_table }
+import ./samples { Type, pick, spelled, standardized, table_of, vector_table }
 
 table Name | text: Str {
   t        | "T"
@@ -160,11 +160,9 @@ const scraps: List<Text> = [
 ]
 
 test "filling any jumble changes nothing outside its quotes" (choices: [(u8, u8); 4]) {
-  [a, b, c, d] = choices.map(
-    ((x, y)) => scraps[Int(x) % scraps.size] + scraps[Int(y) % scraps.size]
-  ) else panic("there are four")
-  var known = Table.new()
-  known.add_lines("A<X, Y = x>")
+  [a, b, c, d] =
+    choices.map(((x, y)) => pick(scraps, x) + pick(scraps, y)) else panic("there are four")
+  known = table_of("A<X, Y = x>")
   output = fill.error("T ‘{a}(T){b} [with T = {c}; {d} U = x]’ T\nT", known).utf8_lossy()
   expect output.starts_with("T ‘") and output.ends_with("’ T\nT") and output.count("\n") == 1
 }

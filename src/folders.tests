@@ -1,6 +1,7 @@
 // The name of a file's folder changes nothing else in the output.
 import server/scenarios
 import ./command { filtered }
+import ./samples { jumble_of, pick }
 
 test "errors are recognized in the folders o'brien and 01 - intro" with scenarios {
   log = """
@@ -66,8 +67,6 @@ const folder_words: List<Text> = [
 
 type Folder { start: u8, word: u8, more: List<(Bool, u8)> }
 
-fn pick(texts: [Text], choice: u8) -> Text { texts[Int(choice) % texts.size] }
-
 fn Folder.text(self) -> Text {
   rest =
     @more.map(((is_below, word)) => "{if is_below { "/" } else { " " }}{pick(folder_words, word)}")
@@ -75,9 +74,7 @@ fn Folder.text(self) -> Text {
 }
 
 test "a log reads the same in any folder" (folder: Folder, choices: List<u8>) with scenarios {
-  log = choices
-    .map(choice => pick(layouts, choice))
-    .join("")
+  log = jumble_of(layouts, choices)
     .replace("ONE", "Pair<a_rather_long_template<int>, a>")
     .replace("TWO", "Pair<a_rather_long_template<int>, b>")
   file = "{folder.text()}/a.cpp"

@@ -1,5 +1,6 @@
 // These tests run the real main on a simulated machine.
 import server/scenarios { CommandResult, run_command, start_command }
+import ./samples { cpp_table }
 
 const log = """
   [1/2] Building a.o
@@ -17,7 +18,6 @@ const shortened_log = """
   a.cpp:3: note: $1 a_long_template<char>
   """
 
-const cpp_table: Str = embed "../tables/cpp.txt"
 const rust_table: Str = embed "../tables/rust.txt"
 
 fn with_tool(scene: fn()) {

@@ -1,8 +1,8 @@
 // Compares TypeScript's objects, whose fields go by name.
 import server/scenarios
 import ./command { filtered }
-import ./reader { headline_of, named_in }
-import ./samples { listing }
+import ./reader { headline_of, named_in, shortened }
+import ./samples { Side, listing }
 
 test "a field is compared with the one that has its name, or with none" with scenarios {
   log = """
@@ -40,7 +40,6 @@ type Showing { rank: u8, is_readonly: Bool, is_optional: Bool }
 
 // A field of both sides at once. Its type is a Box, or an object if it has fields of its own.
 type Field { form: Form, left: Showing?, right: Showing?, inner: List<Field> }
-type Side = left | right
 
 fn Field.on(self, side: Side) -> Showing? {
   if side is :left { @left } else { @right }
@@ -106,7 +105,8 @@ test "each field's mismatch stays in view where the object is an argument" (fiel
   boxes = partnered(fields).flat_map(number => Side.all.map(side => boxed(side, number)))
   for separator in ["; ", ", "] {
     (left, right) = (object(fields, :left, separator), object(fields, :right, separator))
-    shown = headline_of(mismatch("Of<{left}>", "Of<{right}>") + listing(boxes + boxes))
+    text = mismatch("Of<{left}>", "Of<{right}>") + listing(boxes + boxes)
+    shown = headline_of(shortened(text))
     for box in boxes { expect shown.contains(box) }
   }
 }

@@ -1,6 +1,7 @@
+import ./samples { table_of }
+
 fn omitted(text: Str) -> Text {
-  var known = Table.new()
-  known.add_lines("vec<T, A = alloc<T>>\nvec<T, A = Global>\nless<T = void>\nstr<C, T = a, U = b>")
+  known = table_of("vec<T, A = alloc<T>>\nvec<T, A = Global>\nless<T = void>\nstr<C, T = a, U = b>")
   (without_defaults(message.read(text), known)?.text else text.bytes).utf8_lossy()
 }
 

@@ -1,3 +1,5 @@
+import ./samples { jumble_of }
+
 fn outermost(line: Str) -> List<Text> {
   var tree = Tree.new(line)
   names = names_in(edit tree, Span { start: 0, end: line.size })
@@ -58,7 +60,7 @@ test "spacing changes a name's spelling, but not its shape" {
 
 test "nodes nest, and share a spelling only if they share their bytes" (choices: List<u8>) {
   parts: List<Text> = ["A<", "B[", "(", ">", ">", "]", ")", ",", " ", "x", "'", "\"", "::", "-"]
-  line = choices.map(choice => parts[Int(choice) % parts.size]).join("")
+  line = jumble_of(parts, choices)
   var tree = Tree.new(line)
   _ = names_in(edit tree, Span { start: 0, end: line.size })
   for id, node in tree.nodes {
@@ -74,7 +76,7 @@ test "names have one shape if they have the same bytes, and only if just spaces 
   parts: List<Text> = [
     "A<", "A<", "B[", "(", ">", ">", ">", "]", ")", ",", " ", "x", "'", "-", ".h",
   ]
-  jumble = choices.map(choice => parts[Int(choice) % parts.size]).join("")
+  jumble = jumble_of(parts, choices)
   line = "{jumble} ‘C<{jumble}>’ {jumble.replace(",", " , ")}’{jumble.replace_first("x", "y")}"
   var tree = Tree.new(line)
   _ = names_in(edit tree, Span { start: 0, end: line.size })

@@ -4,7 +4,8 @@ import ./quotes
 fn listed(line: Str) -> Text {
   parsed = message.read(line)
   bracketed = parsed.names().map(id => parsed.tree.nodes[id].span)
-  in_line(line, bracketed, quotes.in_line(line)).map(span => line[span.start..span.end]).join(" ")
+  quoted = quotes.around_types(line, bracketed)
+  in_line(line, bracketed, quoted).map(span => line[span.start..span.end]).join(" ")
 }
 
 test "a qualified name runs from its first word to its last" {

@@ -1,11 +1,10 @@
 // Shortens an error, and reads the output back as a person would, sharing no code with the program.
-import ./defaults { Table }
+import ./samples { table_of }
 import ./shorten
 
 pub fn shortened(text: Str, table_text: Str = "", given: [Text] = []) -> Text {
-  var known = Table.new()
-  known.add_lines(table_text)
-  shorten.error(text, known, given).into_text() else panic("the output of text is text")
+  shorten.error(text, table_of(table_text), given).into_text()
+    else panic("the output of text is text")
 }
 
 // Lists what the `differs` lines say, after their "differs in argument".
@@ -16,9 +15,8 @@ pub fn named_in(text: Str) -> List<Text> {
     .filter_map(line => line.strip_prefix("  differs in argument ").map(rest => "{rest}"))
 }
 
-// Returns the first line of an error, as it's printed.
-pub fn headline_of(text: Str) -> Text {
-  output = shortened(text)
+// Returns the first line of a shortened error, after its definitions.
+pub fn headline_of(output: Str) -> Text {
   output.lines().first_where(line => not line.starts_with("let ")) else panic("it was lost")
 }
 

@@ -1,7 +1,7 @@
 // Tries the rules in NOTES.md on generated errors.
 import ./defaults { Table }
-import ./reader { read_back, shortened }
-import ./samples { Allocator, Type, listing, spelled, standardized, vector_table }
+import ./reader { headline_of, read_back, shortened }
+import ./samples { Allocator, Type, jumble_of, listing, pick, spelled, standardized, vector_table }
 import ./shorten
 
 const scraps: List<Text> = [
@@ -37,13 +37,13 @@ const scraps: List<Text> = [
 ]
 
 test "any jumble reads back to itself" (choices: List<u8>) {
-  jumble = choices.map(choice => scraps[Int(choice) % scraps.size]).join("")
+  jumble = jumble_of(scraps, choices)
   text = "expected {jumble} found {jumble.replace_first("x", "y")}\n{jumble}\n"
   expect read_back(shortened(text)) == text
 }
 
 test "any jumble loses nothing but defaults" (choices: List<u8>) {
-  jumble = choices.map(choice => scraps[Int(choice) % scraps.size]).join("")
+  jumble = jumble_of(scraps, choices)
   text = "expected B[{jumble}, x] found a_rather_long_name<{jumble}>\n{jumble}\n"
   output = shortened(text, "a_rather_long_name<T = x, U = x>\nB[T, U = x]")
   expect without_arguments(read_back(output)) == without_arguments(text)
@@ -93,7 +93,8 @@ test "a difference stays in view, and what's around it shrinks" (layers: List<La
   right = left.replace("ONE", "TWO")
   text = "error: expected `{left}`, found `{right}`\n" + listing([left, left, right, right])
   output = shortened(text)
-  comparison = output.lines().first_where(line => line.starts_with("error: ")) else panic("lost")
+  comparison = headline_of(output)
+  expect comparison.starts_with("error: ")
   expect comparison.contains("ONE") and comparison.contains("TWO")
   expect not comparison.contains("Widget")
   expect output.lines().filter(line => line.starts_with("  differs"))
@@ -153,7 +154,7 @@ fn Mismatch.expect_found_in(self, line: Str) {
   output = shortened(text)
   expect read_back(output) == text
 
-  shown = output.lines().first_where(each => not each.starts_with("let ")) else panic("lost")
+  shown = headline_of(output)
   differences = output.lines().filter(each => each.starts_with("  differs"))
   expect not shown.contains("Decoy")
   if @brackets is :both {
@@ -227,7 +228,7 @@ const go_lures: List<Text> = [
 
 // Puts the decoy before, between and after the chosen lures.
 fn Mismatch.arguments(self, lures: [Text], choices: [u8]) -> Text {
-  @decoy() + choices.map(choice => ", {lures[Int(choice) % lures.size]}, {@decoy()}").join("")
+  @decoy() + choices.map(choice => ", {pick(lures, choice)}, {@decoy()}").join("")
 }
 
 test "a conversion compares its two types, whatever else it quotes" (

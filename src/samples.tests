@@ -1,4 +1,24 @@
-// Types for tests to generate, and how a compiler would spell them.
+// What tests build their inputs from: choices of text, tables of defaults, and types to generate,
+// with how a compiler would spell them.
+import ./defaults { Table }
+
+pub fn pick(texts: [Text], choice: u8) -> Text { texts[Int(choice) % texts.size] }
+
+pub fn jumble_of(scraps: [Text], choices: [u8], separator: Str = "") -> Text {
+  choices.map(choice => pick(scraps, choice)).join(separator)
+}
+
+// One side of a comparison.
+pub type Side = left | right
+
+pub const cpp_table: Str = embed "../tables/cpp.txt"
+pub const vector_table = "vector<T, A = allocator<T>>\nvector<T, A = Global>"
+
+pub fn table_of(text: Str) -> Table {
+  var known = Table.new()
+  known.add_lines(text)
+  known
+}
 
 pub type Allocator = unwritten | standard | global | pool
 
@@ -9,8 +29,6 @@ pub type Type =
   | function(Type, Type)
   | vector(Type, Allocator)
   | tuple(List<Type>)
-
-pub const vector_table = "vector<T, A = allocator<T>>\nvector<T, A = Global>"
 
 // With `is_bare`, it leaves out the arguments that the table calls defaults.
 pub fn spelled(value: Type, is_bare: Bool = false) -> Text {

@@ -1,5 +1,5 @@
 // Multi-line strings have no final line break, so these also show that none is needed.
-fn shortened(text: Str) -> Text { error(text, Table.new()).utf8_lossy() }
+import ./reader { shortened }
 
 test "recurring pieces get aliases, and the inner ones come first" {
   input = """
@@ -169,12 +169,11 @@ test "an expression that the message quotes isn't compared" {
 }
 
 test "a signature that the message quotes isn't compared" {
-  var known = Table.new()
-  known.add_lines("std::vector<T, A = std::allocator<T>>\n")
+  table_text = "std::vector<T, A = std::allocator<T>>\n"
   input = """
     a.cpp(12,5): error C2664: 'void f(const std::vector<int,std::allocator<int>> &,const std::vector<char,std::allocator<char>> &)': cannot convert argument 2 from 'std::vector<long,std::allocator<long>>' to 'const std::vector<char,std::allocator<char>> &'
     """
-  expect error(input, known).utf8_lossy() == """
+  expect shortened(input, table_text) == """
     a.cpp(12,5): error C2664: 'void f(const std::vector<int> &,const std::vector<char> &)': cannot convert argument 2 from 'std::vector<long>' to 'const std::vector<char> &'
       differs in argument 1 of std::vector: long vs char
     """
@@ -189,15 +188,14 @@ test "a difference stays in view in arguments that can't be lined up" {
 }
 
 test "a default that goes from just one side hides no later difference" {
-  var known = Table.new()
-  known.add_lines("vec<T, A = Global>")
+  table_text = "vec<T, A = Global>"
   left = "pair<a_long_template<ONE>, a_long_template<THREE>>"
   right = "pair<a_long_template<TWO>, a_long_template<FOUR>>"
   input = """
     expected vec<{left}, Global>, found vec<{right}, Pool>
     note: a_long_template<THREE> a_long_template<FOUR>
     """
-  expect error(input, known).utf8_lossy() == """
+  expect shortened(input, table_text) == """
     expected vec<{left}>, found vec<{right}, Pool>
       differs in argument 1 of vec: {left} vs {right}, Pool
     note: a_long_template<THREE> a_long_template<FOUR>

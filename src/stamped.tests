@@ -1,7 +1,7 @@
 // A build farm puts the time in front of each line, and that mustn't change how a log is read.
 import server/scenarios
 import ./command { filtered }
-import ./samples { vector_table }
+import ./samples { pick, vector_table }
 
 test "a GCC error with a build farm's stamps stays whole, and so does its source code"
     with scenarios {
@@ -128,7 +128,7 @@ const layouts: List<Text> = [
 type Line { layout: u8, stamp: Stamp?, has_space: Bool, is_crlf: Bool }
 
 fn Line.text(self) -> Text {
-  layouts[Int(@layout) % layouts.size]
+  pick(layouts, @layout)
     .replace("ONE", "Pair<vector<company::Widget, Global>, long>")
     .replace("TWO", "Pair<vector<company::Widget, Global>, int>")
 }

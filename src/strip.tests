@@ -2,7 +2,7 @@ import server/scenarios
 import ./command { filtered }
 import ./reader { read_back, shortened }
 
-const cpp_table = """
+const vector_and_string_table = """
   std::vector<T, A = std::allocator<T>>
   std::__cxx11::basic_string<C, Traits = std::char_traits<C>, A = std::allocator<C>>
   """
@@ -14,14 +14,15 @@ test "defaults go first, then prefixes, and source code keeps both" with scenari
           |        ^~~~~~~~~~~~~~~~~
 
     """
-  expect filtered(log, cpp_table, options: "--strip std:: --strip std::__cxx11::") == """
-    let $1 = basic_string<char>
-    a.cpp:9:8: error: cannot convert ‘map<$1, vector<byte> >’ to ‘map<$1, vector<int> >’
-        9 |   save(load<std::byte>());
-          |        ^~~~~~~~~~~~~~~~~
-      differs in argument 1 of vector: byte vs int
+  expect filtered(log, vector_and_string_table, options: "--strip std:: --strip std::__cxx11::")
+    == """
+      let $1 = basic_string<char>
+      a.cpp:9:8: error: cannot convert ‘map<$1, vector<byte> >’ to ‘map<$1, vector<int> >’
+          9 |   save(load<std::byte>());
+            |        ^~~~~~~~~~~~~~~~~
+        differs in argument 1 of vector: byte vs int
 
-    """
+      """
 }
 
 test "a prefix only goes from the start of a qualified name, in a bracketed one" with scenarios {
@@ -83,7 +84,7 @@ test "filling comes first, even behind a stamp" with scenarios {
     [   12s] stl_vector.h:1276:7: error: ‘void std::vector<_Tp, _Alloc>::swap(std::vector<_Tp, _Alloc>&) [with _Tp = app::Package; _Alloc = std::allocator<app::Package>]’ is inaccessible within this context
 
     """
-  expect filtered(log, cpp_table, options: "-f -s std:: -s app::") == """
+  expect filtered(log, vector_and_string_table, options: "-f -s std:: -s app::") == """
     [   12s] stl_vector.h:1276:7: error: ‘void vector<Package>::swap(vector<Package>&)’ is inaccessible within this context
 
     """
@@ -109,7 +110,8 @@ fn expect_cuts(marked: Str) {
   }
 
   given: List<Text> = ["a::", "b::", "std::", "std::__cxx11::", "app."]
-  expect read_back(shortened(marked.replace("@", "") + "\n", cpp_table, given)) == expected + "\n"
+  expect read_back(shortened(marked.replace("@", "") + "\n", vector_and_string_table, given))
+    == expected + "\n"
 }
 
 test "types that would become the same keep their prefixes, and others still lose theirs" {

@@ -2,6 +2,7 @@
 import server/scenarios
 import ./command { filtered }
 import ./reader { read_back, shortened }
+import ./samples { jumble_of }
 
 table Scope | text: Str {
   global    | ""
@@ -71,7 +72,7 @@ test "a stripped error is shortened as if the compiler had written it that way" 
 }
 
 // Gives each type a line, in a name that can always be stripped.
-fn listing(types: [Type]) -> Text {
+fn in_strippable_names(types: [Type]) -> Text {
   types.map(each => "note: ‘c::Of<{each.spelled()}>’\n").join("")
 }
 
@@ -79,7 +80,7 @@ test "different types never strip to the same text, at any depth" (
   types: Types,
   scopes: List<Scope>,
 ) {
-  text = listing(types.flat_map(each => each.with_all_parts()))
+  text = in_strippable_names(types.flat_map(each => each.with_all_parts()))
   output = read_back(shortened(text, given: prefixes_of(scopes) + ["c::"]))
   expect not output.contains("c::")
 
@@ -112,9 +113,9 @@ test "bracketed names from different namespaces never look as if they were from 
 
 test "the order of the prefixes doesn't matter" (types: Types, scopes: List<Scope>) {
   given = prefixes_of(scopes)
-  output = shortened(listing(types), given: given)
-  expect shortened(listing(types), given: given.reversed()) == output
-  expect shortened(listing(types), given: given.sorted() + given) == output
+  output = shortened(in_strippable_names(types), given: given)
+  expect shortened(in_strippable_names(types), given: given.reversed()) == output
+  expect shortened(in_strippable_names(types), given: given.sorted() + given) == output
 }
 
 const scraps: List<Text> = [
@@ -149,7 +150,7 @@ const scraps: List<Text> = [
 ]
 
 test "any jumble loses nothing but the given prefixes" (choices: List<u8>) {
-  jumble = choices.map(choice => scraps[Int(choice) % scraps.size]).join("")
+  jumble = jumble_of(scraps, choices)
   text = "expected Y<{jumble}> found ‘Y[{jumble}]’\n{jumble}\n"
   output = read_back(shortened(text, given: ["a::", "a."]))
   expect output.size <= text.size
@@ -181,8 +182,8 @@ const asides: List<Text> = [
 test "lifetimes and the marks in strings don't change what counts as a type" (
   choices: (List<u8>, List<u8>),
 ) {
-  before = choices.0.map(choice => asides[Int(choice) % asides.size]).join(" ")
-  after = choices.1.map(choice => asides[Int(choice) % asides.size]).join(" ")
+  before = jumble_of(asides, choices.0, separator: " ")
+  after = jumble_of(asides, choices.1, separator: " ")
   for mention in ["Key", "`Key`", "‘Key’", "'Key'", `'"it's" | Key'`, "'(Key, &'a Ref<'a, 'b>)'"] {
     line = "error: {before} {mention} {after}"
     expect_twin(line, "Key")

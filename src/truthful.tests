@@ -1,6 +1,7 @@
 // A `differs` line is what a reader acts on, so it has to be true. No line is better than a false
 // one.
 import ./reader { named_in }
+import ./samples { Side, pick }
 
 test "a name is only set against the one in the same position" {
   expect named_in("  | ^ expected `(u8, Vec<u32>)`, found `(Vec<u8>, Vec<u16>)`\n")
@@ -34,8 +35,6 @@ type Outer =
   | tuple(Outer, Outer)
   | tuple_on(Side, Outer)  // The other side has a Box in its place.
   | function(Outer, Outer)
-
-type Side = left | right
 
 // Gives each Box a number, which it shares only with the Box in its position on the other side.
 type Writer { function: Str, count: Int = 0, matched: List<Int> = [] }
@@ -179,7 +178,7 @@ const cpp_forms: List<Text> = [
 
 fn nested(forms: [Text], choices: [u8]) -> Text {
   var text = "int"
-  for choice in choices { text = forms[Int(choice) % forms.size].replace("ITEM", text) }
+  for choice in choices { text = pick(forms, choice).replace("ITEM", text) }
   text
 }
 
@@ -236,8 +235,8 @@ const typescript_wordings: List<Text> = [
 fn expect_only_boxes_compared(layers: [(u8, u8)]) {
   var layout = "Box<SIDE0>"
   for index, (form, word) in layers {
-    layout = typescript_forms[Int(form) % typescript_forms.size]
-      .replace("WORD", typescript_words[Int(word) % typescript_words.size])
+    layout = pick(typescript_forms, form)
+      .replace("WORD", pick(typescript_words, word))
       .replace("TWO", "Box<SIDE{index + 1}>")
       .replace("ONE", layout)
   }

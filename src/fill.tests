@@ -1,6 +1,6 @@
 import server/scenarios
-import ./command { filtered }
-import ./samples { table_of }
+import ./helpers/command { filtered }
+import ./helpers/samples { table_of }
 
 const std_table = """
   std::vector<T, A = std::allocator<T>>

@@ -1,6 +1,6 @@
 // The wordings that README.md lists, as the compilers write them.
 import server/scenarios
-import ./command { filtered }
+import ./helpers/command { filtered }
 
 test "rustc's \"can't compare\" and javac's \"incomparable types\" are comparisons" with scenarios {
   log = """

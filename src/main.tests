@@ -1,6 +1,6 @@
 // These tests run the real main on a simulated machine.
 import server/scenarios { CommandResult, run_command, start_command }
-import ./samples { cpp_table }
+import ./helpers/samples { cpp_table }
 
 const log = """
   [1/2] Building a.o

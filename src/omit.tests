@@ -1,4 +1,4 @@
-import ./samples { table_of }
+import ./helpers/samples { table_of }
 
 fn omitted(text: Str) -> Text {
   known = table_of("vec<T, A = alloc<T>>\nvec<T, A = Global>\nless<T = void>\nstr<C, T = a, U = b>")

@@ -1,4 +1,4 @@
-import ./samples { jumble_of }
+import ./helpers/samples { jumble_of }
 
 fn outermost(line: Str) -> List<Text> {
   var tree = Tree.new(line)

@@ -1,7 +1,9 @@
 // Tries the rules in NOTES.md on generated errors.
 import ./defaults { Table }
-import ./reader { headline_of, read_back, shortened }
-import ./samples { Allocator, Type, jumble_of, listing, pick, spelled, standardized, vector_table }
+import ./helpers/reader { headline_of, read_back, shortened }
+import ./helpers/samples {
+  Allocator, Type, jumble_of, listing, pick, spelled, standardized, vector_table,
+}
 import ./shorten
 
 const scraps: List<Text> = [

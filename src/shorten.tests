@@ -1,5 +1,5 @@
 // Multi-line strings have no final line break, so these also show that none is needed.
-import ./reader { shortened }
+import ./helpers/reader { shortened }
 
 test "recurring pieces get aliases, and the inner ones come first" {
   input = """

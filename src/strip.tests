@@ -1,6 +1,6 @@
 import server/scenarios
-import ./command { filtered }
-import ./reader { read_back, shortened }
+import ./helpers/command { filtered }
+import ./helpers/reader { read_back, shortened }
 
 const vector_and_string_table = """
   std::vector<T, A = std::allocator<T>>

@@ -1,7 +1,7 @@
 // A `differs` line is what a reader acts on, so it has to be true. No line is better than a false
 // one.
-import ./reader { named_in }
-import ./samples { Side, pick }
+import ./helpers/reader { named_in }
+import ./helpers/samples { Side, pick }
 
 test "a name is only set against the one in the same position" {
   expect named_in("  | ^ expected `(u8, Vec<u32>)`, found `(Vec<u8>, Vec<u16>)`\n")

@@ -1,6 +1,6 @@
 // What tests build their inputs from: choices of text, tables of defaults, and types to generate,
 // with how a compiler would spell them.
-import ./defaults { Table }
+import ../defaults { Table }
 
 pub fn pick(texts: [Text], choice: u8) -> Text { texts[Int(choice) % texts.size] }
 
@@ -11,7 +11,7 @@ pub fn jumble_of(scraps: [Text], choices: [u8], separator: Str = "") -> Text {
 // One side of a comparison.
 pub type Side = left | right
 
-pub const cpp_table: Str = embed "../tables/cpp.txt"
+pub const cpp_table: Str = embed "../../tables/cpp.txt"
 pub const vector_table = "vector<T, A = allocator<T>>\nvector<T, A = Global>"
 
 pub fn table_of(text: Str) -> Table {

@@ -1,8 +1,8 @@
 // Runs the real main on generated logs of several errors, which have types in common.
 import server/scenarios
-import ./command { filtered }
-import ./reader { read_back, shortened }
-import ./samples { Type, spelled, standardized, vector_table }
+import ../helpers/command { filtered }
+import ../helpers/reader { read_back, shortened }
+import ../helpers/samples { Type, spelled, standardized, vector_table }
 
 // In each layout, ONE and TWO are types, and OWN is text that could pass for an alias.
 table Compiler | layout: Str {

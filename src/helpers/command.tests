@@ -1,6 +1,6 @@
 // Runs a log through the real main, on a simulated machine.
 import server/scenarios { run_command }
-import ./main
+import ../main
 
 pub fn filtered(log: Str, table_text: Str = "", options: Str = "") -> Text {
   var output = ""

@@ -1,6 +1,6 @@
 // Generates two types that differ in several places, and compares them with and without a table.
-import ./reader { headline_of, read_back, shortened }
-import ./samples { Allocator, Side, Type, listing, spelled, standardized, vector_table }
+import ../helpers/reader { headline_of, read_back, shortened }
+import ../helpers/samples { Allocator, Side, Type, listing, spelled, standardized, vector_table }
 
 // Both sides of a comparison at once.
 type Both =

@@ -1,8 +1,8 @@
 // Compares stripping with a model that parses nothing, and tries the rules on generated errors.
 import server/scenarios
-import ./command { filtered }
-import ./reader { read_back, shortened }
-import ./samples { jumble_of }
+import ../helpers/command { filtered }
+import ../helpers/reader { read_back, shortened }
+import ../helpers/samples { jumble_of }
 
 table Scope | text: Str {
   global    | ""

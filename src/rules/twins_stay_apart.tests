@@ -1,6 +1,6 @@
 // Puts types that could shorten to the same text in different parts of one error.
-import ./reader { read_back, shortened }
-import ./samples { Allocator, Type, spelled, vector_table }
+import ../helpers/reader { read_back, shortened }
+import ../helpers/samples { Allocator, Type, spelled, vector_table }
 
 // Each has a TYPE between two `@`, which is how the test finds it again.
 const places: List<Text> = [

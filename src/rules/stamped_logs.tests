@@ -1,7 +1,7 @@
 // A build farm puts the time in front of each line, and that mustn't change how a log is read.
 import server/scenarios
-import ./command { filtered }
-import ./samples { pick, vector_table }
+import ../helpers/command { filtered }
+import ../helpers/samples { pick, vector_table }
 
 test "a GCC error with a build farm's stamps stays whole, and so does its source code"
     with scenarios {

@@ -1,6 +1,6 @@
 // An error ends at most 1,000 lines after the compiler's last word on it.
 import server/scenarios
-import ./command { filtered }
+import ../helpers/command { filtered }
 
 const widget = "std::vector<app::Widget>"
 const gadget = "std::vector<app::Gadget>"

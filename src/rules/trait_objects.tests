@@ -1,8 +1,8 @@
 // Compares rustc's `(dyn A + 'static)` with a plain `dyn A`.
 import server/scenarios
-import ./command { filtered }
-import ./reader { headline_of, named_in, shortened }
-import ./samples { listing }
+import ../helpers/command { filtered }
+import ../helpers/reader { headline_of, named_in, shortened }
+import ../helpers/samples { listing }
 
 test "a closure's parameter isn't compared with its result" with scenarios {
   log = """

@@ -1,8 +1,8 @@
 // Compares TypeScript's objects, whose fields go by name.
 import server/scenarios
-import ./command { filtered }
-import ./reader { headline_of, named_in, shortened }
-import ./samples { Side, listing }
+import ../helpers/command { filtered }
+import ../helpers/reader { headline_of, named_in, shortened }
+import ../helpers/samples { Side, listing }
 
 test "a field is compared with the one that has its name, or with none" with scenarios {
   log = """

@@ -1,6 +1,6 @@
 // Shortens an error, and reads the output back as a person would, sharing no code with the program.
+import ../shorten
 import ./samples { table_of }
-import ./shorten
 
 pub fn shortened(text: Str, table_text: Str = "", given: [Text] = []) -> Text {
   shorten.error(text, table_of(table_text), given).into_text()

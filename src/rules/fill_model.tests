@@ -1,10 +1,10 @@
 // Compares filling with a model that parses nothing. Its texts are built from parts, and a table
 // says what the rules make of each part.
 import server/scenarios
-import ./command { filtered }
-import ./defaults { Table }
-import ./fill
-import ./samples { Type, pick, spelled, standardized, table_of, vector_table }
+import ../defaults { Table }
+import ../fill
+import ../helpers/command { filtered }
+import ../helpers/samples { Type, pick, spelled, standardized, table_of, vector_table }
 
 table Name | text: Str {
   t        | "T"

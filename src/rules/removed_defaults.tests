@@ -1,6 +1,6 @@
 // Gives std::map arguments that are its defaults, or nearly, and works out by hand which may go.
-import ./reader { read_back, shortened }
-import ./samples { Type, cpp_table, spelled }
+import ../helpers/reader { read_back, shortened }
+import ../helpers/samples { Type, cpp_table, spelled }
 
 table Order | text: Str             | is_default: Bool {
   less      | "std::less<KEY>"      | true

@@ -1,9 +1,9 @@
 // File names, line numbers and source code come out as they went in. These tests look at the output
 // as it's printed, since an alias that went into one of them would still read back.
 import server/scenarios
-import ./command { filtered }
-import ./reader { shortened }
-import ./samples { Type, spelled, standardized, vector_table }
+import ../helpers/command { filtered }
+import ../helpers/reader { shortened }
+import ../helpers/samples { Type, spelled, standardized, vector_table }
 
 // A name that would lose a default, and would get an alias whole or in part, anywhere else.
 fn bait(item: Type) -> Text {

@@ -1,7 +1,7 @@
 // The name of a file's folder changes nothing else in the output.
 import server/scenarios
-import ./command { filtered }
-import ./samples { jumble_of, pick }
+import ../helpers/command { filtered }
+import ../helpers/samples { jumble_of, pick }
 
 test "errors are recognized in the folders o'brien and 01 - intro" with scenarios {
   log = """

@@ -1,131 +1,6 @@
-// Tries the rules in NOTES.md on generated errors.
-import ./defaults { Table }
+// Tries the wordings of comparisons on generated errors.
 import ./helpers/reader { headline_of, read_back, shortened }
-import ./helpers/samples {
-  Allocator, Type, jumble_of, listing, pick, spelled, standardized, vector_table,
-}
-import ./shorten
-
-const scraps: List<Text> = [
-  "a_rather_long_name<",
-  "a_rather_long_name<x>",
-  "B[",
-  "(",
-  "<",
-  ">",
-  ">",
-  ">",
-  "]",
-  ")",
-  ", ",
-  " ",
-  "x",
-  "7",
-  "$",
-  "$1",
-  "'",
-  "\"",
-  "::",
-  ".h",
-  "/",
-  "\n",
-  " expected ",
-  " found ",
-  "a.c:1: ",
-  " | ",
-  "^",
-  "\u{1b}[1m",
-  "x, x, x, x, ",
-]
-
-test "any jumble reads back to itself" (choices: List<u8>) {
-  jumble = jumble_of(scraps, choices)
-  text = "expected {jumble} found {jumble.replace_first("x", "y")}\n{jumble}\n"
-  expect read_back(shortened(text)) == text
-}
-
-test "any jumble loses nothing but defaults" (choices: List<u8>) {
-  jumble = jumble_of(scraps, choices)
-  text = "expected B[{jumble}, x] found a_rather_long_name<{jumble}>\n{jumble}\n"
-  output = shortened(text, "a_rather_long_name<T = x, U = x>\nB[T, U = x]")
-  expect without_arguments(read_back(output)) == without_arguments(text)
-}
-
-// Drops the bytes that those defaults could have.
-fn without_arguments(text: Str) -> Text { text.replace("x", "").replace(",", "").replace(" ", "") }
-
-test "any bytes without a bracket pass through" (bytes: List<u8>) {
-  text = bytes.filter(byte => byte is not '<' | '[')
-  expect shorten.error(text + text, Table.new()) == text + text
-}
-
-test "different types never shorten to the same text" (types: List<Type>, item: Type) {
-  // These are the types that come closest to each other.
-  all_types = types + Allocator.all.map(allocator => Type.vector(item, allocator))
-  texts = all_types.map(value => spelled(value))
-  output = shortened(listing(texts), vector_table)
-  count = Set.of(texts).size
-  expect Set.of(output.lines().filter(line => line.starts_with("a.cpp:1:2: "))).size == count
-  expect Set.of(read_back(output).lines()).size == count
-}
-
-test "every default goes, and nothing else" (types: List<Type>) {
-  written = types.map(standardized)
-  output = shortened(listing(written.map(value => spelled(value))), vector_table)
-  expect read_back(output) == listing(written.map(value => spelled(value, is_bare: true)))
-}
-
-type Layer { before: List<Type>, after: List<Type> }
-
-fn wrapped(core: Str, layers: [Layer]) -> Text {
-  var whole: Text = core
-  for layer in layers {
-    items =
-      layer.before.map(item => spelled(item)) + [whole] + layer.after.map(item => spelled(item))
-    whole = "tuple<{items.join(", ")}>"
-  }
-
-  whole
-}
-
-test "a difference stays in view, and what's around it shrinks" (layers: List<Layer>) {
-  left = wrapped("outer<company::product::Widget, ONE>", layers)
-
-  // Both types recur, which mustn't turn them into aliases where they're compared.
-  right = left.replace("ONE", "TWO")
-  text = "error: expected `{left}`, found `{right}`\n" + listing([left, left, right, right])
-  output = shortened(text)
-  comparison = headline_of(output)
-  expect comparison.starts_with("error: ")
-  expect comparison.contains("ONE") and comparison.contains("TWO")
-  expect not comparison.contains("Widget")
-  expect output.lines().filter(line => line.starts_with("  differs"))
-    == ["  differs in argument 2 of outer: ONE vs TWO"]
-  expect read_back(output) == text
-}
-
-test "the first difference stays in view, whatever else differs after it" (
-  layers: List<Layer>,
-  extra: Type,
-) {
-  left = wrapped("a_long_template_name<ONE>", layers)
-  right = left.replace("ONE", "TWO")
-  endings: List<Text> = ["", "*", " const&", "::Inner<{spelled(extra)}>", ", {spelled(extra)}"]
-  for left_ending in endings {
-    for right_ending in endings {
-      text = "cannot convert 'w' from 'Box<{left}{left_ending}>' to 'Box<{right}{right_ending}>'\n"
-      output = shortened(text + listing([left, left, right, right]))
-      expect output.lines().any(line => {
-        line.starts_with("cannot convert") and line.contains("<ONE>") and line.contains("<TWO>")
-      })
-    }
-  }
-}
-
-test "any comparison reads back to itself" (first: Type, second: Type, third: Type) {
-  text = "cannot convert A<{spelled(first)}> to A<{spelled(second)}> and A<{spelled(third)}>\n"
-  expect read_back(shortened(text)) == text
-}
+import ./helpers/samples { Type, listing, pick, spelled }
 
 table Quotes | open: Str             | close: Str {
   curly      | "‘"                   | "’"

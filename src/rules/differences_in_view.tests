@@ -153,3 +153,55 @@ test "a difference stays in view after an expression that has one of the types" 
     expect shortened("./g.go:6:30: cannot convert {wanted}\{}.up() {types}").ends_with(types)
   }
 }
+
+type Layer { before: List<Type>, after: List<Type> }
+
+fn wrapped(core: Str, layers: [Layer]) -> Text {
+  var whole: Text = core
+  for layer in layers {
+    items =
+      layer.before.map(item => spelled(item)) + [whole] + layer.after.map(item => spelled(item))
+    whole = "tuple<{items.join(", ")}>"
+  }
+
+  whole
+}
+
+test "a difference stays in view, and what's around it shrinks" (layers: List<Layer>) {
+  left = wrapped("outer<company::product::Widget, ONE>", layers)
+
+  // Both types recur, which mustn't turn them into aliases where they're compared.
+  right = left.replace("ONE", "TWO")
+  text = "error: expected `{left}`, found `{right}`\n" + listing([left, left, right, right])
+  output = shortened(text)
+  comparison = headline_of(output)
+  expect comparison.starts_with("error: ")
+  expect comparison.contains("ONE") and comparison.contains("TWO")
+  expect not comparison.contains("Widget")
+  expect output.lines().filter(line => line.starts_with("  differs"))
+    == ["  differs in argument 2 of outer: ONE vs TWO"]
+  expect read_back(output) == text
+}
+
+test "the first difference stays in view, whatever else differs after it" (
+  layers: List<Layer>,
+  extra: Type,
+) {
+  left = wrapped("a_long_template_name<ONE>", layers)
+  right = left.replace("ONE", "TWO")
+  endings: List<Text> = ["", "*", " const&", "::Inner<{spelled(extra)}>", ", {spelled(extra)}"]
+  for left_ending in endings {
+    for right_ending in endings {
+      text = "cannot convert 'w' from 'Box<{left}{left_ending}>' to 'Box<{right}{right_ending}>'\n"
+      output = shortened(text + listing([left, left, right, right]))
+      expect output.lines().any(line => {
+        line.starts_with("cannot convert") and line.contains("<ONE>") and line.contains("<TWO>")
+      })
+    }
+  }
+}
+
+test "any comparison reads back to itself" (first: Type, second: Type, third: Type) {
+  text = "cannot convert A<{spelled(first)}> to A<{spelled(second)}> and A<{spelled(third)}>\n"
+  expect read_back(shortened(text)) == text
+}

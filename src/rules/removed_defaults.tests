@@ -1,6 +1,6 @@
 // Gives std::map arguments that are its defaults, or nearly, and works out by hand which may go.
 import ../helpers/reader { read_back, shortened }
-import ../helpers/samples { Type, cpp_table, spelled }
+import ../helpers/samples { Type, cpp_table, listing, spelled, standardized, vector_table }
 
 table Order | text: Str             | is_default: Bool {
   less      | "std::less<KEY>"      | true
@@ -63,4 +63,10 @@ test "a name that isn't in the table keeps all its arguments" (inner: Type) {
     text = "note: '{head}<{item}, std::allocator<{item}>>'"
     expect read_back(shortened(text, cpp_table)) == text
   }
+}
+
+test "every default goes, and nothing else" (types: List<Type>) {
+  written = types.map(standardized)
+  output = shortened(listing(written.map(value => spelled(value))), vector_table)
+  expect read_back(output) == listing(written.map(value => spelled(value, is_bare: true)))
 }

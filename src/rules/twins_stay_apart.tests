@@ -1,6 +1,6 @@
 // Puts types that could shorten to the same text in different parts of one error.
 import ../helpers/reader { read_back, shortened }
-import ../helpers/samples { Allocator, Type, spelled, vector_table }
+import ../helpers/samples { Allocator, Type, listing, spelled, vector_table }
 
 // Each has a TYPE between two `@`, which is how the test finds it again.
 const places: List<Text> = [
@@ -41,4 +41,14 @@ test "an error keeps its defaults if cutting them would change how it reads" {
   ] {
     expect shortened(text, "less<T = void>\n{vector_table}") == text
   }
+}
+
+test "different types never shorten to the same text" (types: List<Type>, item: Type) {
+  // These are the types that come closest to each other.
+  all_types = types + Allocator.all.map(allocator => Type.vector(item, allocator))
+  texts = all_types.map(value => spelled(value))
+  output = shortened(listing(texts), vector_table)
+  count = Set.of(texts).size
+  expect Set.of(output.lines().filter(line => line.starts_with("a.cpp:1:2: "))).size == count
+  expect Set.of(read_back(output).lines()).size == count
 }

@@ -1,11 +1,6 @@
-fn compared(text: Str) -> List<Text> {
-  parsed = message.read(text)
-  find(parsed).map(found => "{side(parsed.tree, found.left)} | {side(parsed.tree, found.right)}")
-}
-
-fn side(tree: Tree, names: [Id]) -> Text {
-  names.map(id => tree.text_of(id).utf8_lossy()).join(" ")
-}
+// Akas, and the wordings that are only known by their words. The listed ones are in wordings.tests.
+import ./helpers/mismatches { Aka, Mismatch, Quotes, Typedef, compared }
+import ./helpers/reader { shortened }
 
 test "knows how compilers word a comparison" {
   for text in [
@@ -46,20 +41,53 @@ test "an aka takes the place of just the type in front of it" {
   expect compared("passing ‘const Row’ \{aka ‘const A<x>’} as ‘this’ argument") == []
 }
 
-test "a known wording compares nothing but its two types" {
-  for text in [
-    "error: could not convert f(A<w>) from A<x> to A<y> in A<z>",
-    `error: cannot convert "f(A<w>)" from "A<x>" to "A<y>" while calling "g<z>"`,
-    "error: cannot convert ‘f<w>’ from type ‘A<x>’ to type ‘A<y>’",
-    "error: could not convert '\{'a', A<w>()}' from 'A<x>' to 'A<y>' [with T = A<z>]",
-    "error: cannot convert A<x> to A<y> for argument 1 to void f(A<z>, A<y>)",
-    "error C2664: 'void `anonymous-namespace'::f(A<w>)': cannot convert argument 1 from "
-      + "'`anonymous-namespace'::A<x>' to 'const `anonymous namespace'::A<y> &' [A<z>]",
-  ] {
-    expect compared(text) == ["A<x> | A<y>"]
-  }
+test "the type inside an aka is compared, and not the name in front of it" {
+  row = """
+    stl_vector.h:1276:35: note:   no known conversion for argument 1 from ‘std::vector<long int>’ to ‘const std::vector<std::vector<int> >::value_type&’ \{aka ‘const std::vector<int>&’}
+    """
+  expect shortened(row) == row + "\n  differs in argument 1 of std::vector: long int vs int"
 
-  expect compared("could not convert ‘f(A<w>)’ from ‘int’ to ‘long’") == [" | "]
+  long_row = """
+    stl_vector.h:1276:35: note:   no known conversion for argument 1 from ‘std::vector<std::map<std::__cxx11::basic_string<char>, std::vector<long int> > >’ to ‘const std::vector<std::vector<std::map<std::__cxx11::basic_string<char>, std::vector<int> > > >::value_type&’ \{aka ‘const std::vector<std::map<std::__cxx11::basic_string<char>, std::vector<int> > >&’}
+    """
+  expect shortened(long_row) == """
+    let $1 = std::__cxx11::basic_string<char>
+    stl_vector.h:1276:35: note:   no known conversion for argument 1 from ‘std::vector<std::map<$1, std::vector<long int> > >’ to ‘const std::vector<std::vector<std::map<$1, std::vector<int> > > >::value_type&’ \{aka ‘const std::vector<std::map<$1, std::vector<int> > >&’}
+      differs in argument 1 of std::vector: long int vs int
+    """
+
+  element = """
+    a.cpp:9:105: error: no match for ‘operator=’ (operand types are ‘std::map<int, std::map<int, char> >::mapped_type’ \{aka ‘std::map<int, char>’} and ‘std::map<int, long int>’)
+    """
+  expect shortened(element) == element + "\n  differs in argument 2 of std::map: char vs long int"
+
+  both = """
+    a.cpp:3:5: error: no viable conversion from 'Row<Small>' (aka 'vector<int>') to 'Row<Large>' (aka 'vector<long>')
+    """
+  expect shortened(both) == both + "\n  differs in argument 1 of vector: int vs long"
+
+  plain = """
+    a.cpp:4:9: error: cannot convert ‘std::vector<long int>’ to ‘std::vector<int>::value_type’ \{aka ‘int’}
+    """
+  expect shortened(plain) == plain
+}
+
+test "only what an aka stands for is compared" (
+  mismatch: Mismatch,
+  typedefs: (Typedef, Typedef),
+  aka: Aka,
+  quotes: Quotes,
+) {
+  left = mismatch.explained(mismatch.left(), typedefs.0, aka, quotes)
+  right = mismatch.explained(mismatch.right(), typedefs.1, aka, quotes)
+  for (a, b) in [
+    (left, right),
+    (left, quotes.around(mismatch.right())),
+    (quotes.around(mismatch.left()), right),
+  ] {
+    mismatch.expect_found_in("a.cpp:1:2: note: no known conversion from {a} to {b}")
+    mismatch.expect_found_in("a.cpp:1:2: error: no match (operand types are {a} and {b})")
+  }
 }
 
 test "any other wording is split at its words" {

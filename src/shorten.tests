@@ -120,65 +120,6 @@ test "compared types stay in view even if they recur, however short or unlike th
     == "let $1 = some::long_namespace::Widget\n" + "expected HashSet<$1>, found Vec<$1>\n".repeat(2)
 }
 
-test "the type inside an aka is compared, and not the name in front of it" {
-  row = """
-    stl_vector.h:1276:35: note:   no known conversion for argument 1 from ‘std::vector<long int>’ to ‘const std::vector<std::vector<int> >::value_type&’ \{aka ‘const std::vector<int>&’}
-    """
-  expect shortened(row) == row + "\n  differs in argument 1 of std::vector: long int vs int"
-
-  long_row = """
-    stl_vector.h:1276:35: note:   no known conversion for argument 1 from ‘std::vector<std::map<std::__cxx11::basic_string<char>, std::vector<long int> > >’ to ‘const std::vector<std::vector<std::map<std::__cxx11::basic_string<char>, std::vector<int> > > >::value_type&’ \{aka ‘const std::vector<std::map<std::__cxx11::basic_string<char>, std::vector<int> > >&’}
-    """
-  expect shortened(long_row) == """
-    let $1 = std::__cxx11::basic_string<char>
-    stl_vector.h:1276:35: note:   no known conversion for argument 1 from ‘std::vector<std::map<$1, std::vector<long int> > >’ to ‘const std::vector<std::vector<std::map<$1, std::vector<int> > > >::value_type&’ \{aka ‘const std::vector<std::map<$1, std::vector<int> > >&’}
-      differs in argument 1 of std::vector: long int vs int
-    """
-
-  element = """
-    a.cpp:9:105: error: no match for ‘operator=’ (operand types are ‘std::map<int, std::map<int, char> >::mapped_type’ \{aka ‘std::map<int, char>’} and ‘std::map<int, long int>’)
-    """
-  expect shortened(element) == element + "\n  differs in argument 2 of std::map: char vs long int"
-
-  both = """
-    a.cpp:3:5: error: no viable conversion from 'Row<Small>' (aka 'vector<int>') to 'Row<Large>' (aka 'vector<long>')
-    """
-  expect shortened(both) == both + "\n  differs in argument 1 of vector: int vs long"
-
-  plain = """
-    a.cpp:4:9: error: cannot convert ‘std::vector<long int>’ to ‘std::vector<int>::value_type’ \{aka ‘int’}
-    """
-  expect shortened(plain) == plain
-}
-
-test "an expression that the message quotes isn't compared" {
-  gcc = """
-    h.cpp:7:36: error: could not convert ‘wrap((b, Box<W>()))’ from ‘Box<long int>’ to ‘Box<int>’
-    """
-  expect shortened(gcc) == gcc + "\n  differs in argument 1 of Box: long int vs int"
-
-  go = """
-    ./g.go:7:22: cannot use mk[Set[uint]](Box[int]\{}) (value of struct type Box[Set[uint]]) as Box[Set[int]] value in argument to two
-    """
-  expect shortened(go) == go + "\n  differs in argument 1 of Set: uint vs int"
-
-  plain = """
-    a.cpp:5:9: error: could not convert ‘count((b, Box<W>()))’ from ‘int’ to ‘Box<int>’
-    """
-  expect shortened(plain) == plain
-}
-
-test "a signature that the message quotes isn't compared" {
-  table_text = "std::vector<T, A = std::allocator<T>>\n"
-  input = """
-    a.cpp(12,5): error C2664: 'void f(const std::vector<int,std::allocator<int>> &,const std::vector<char,std::allocator<char>> &)': cannot convert argument 2 from 'std::vector<long,std::allocator<long>>' to 'const std::vector<char,std::allocator<char>> &'
-    """
-  expect shortened(input, table_text) == """
-    a.cpp(12,5): error C2664: 'void f(const std::vector<int> &,const std::vector<char> &)': cannot convert argument 2 from 'std::vector<long>' to 'const std::vector<char> &'
-      differs in argument 1 of std::vector: long vs char
-    """
-}
-
 test "a difference stays in view in arguments that can't be lined up" {
   input = "could not convert 'w' from 'tuple<A<Vec<company::Widget>>, b>' "
     + "to 'tuple<A<Vec<company::Gadget>>, c, d>'\n"

@@ -1,7 +1,7 @@
 // A `differs` line is what a reader acts on, so it has to be true. No line is better than a false
 // one.
-import ./helpers/reader { named_in }
-import ./helpers/samples { Side, pick }
+import ../helpers/reader { named_in }
+import ../helpers/samples { Side, pick }
 
 test "a name is only set against the one in the same position" {
   expect named_in("  | ^ expected `(u8, Vec<u32>)`, found `(Vec<u8>, Vec<u16>)`\n")
@@ -189,80 +189,4 @@ test "an argument counts as one, whatever signs it has" (arguments: List<List<u8
     expect named_in("expected {left}, found {left.replace("ONE", "TWO")}\n")
       == ["{arguments.size + 1} of All: ONE vs TWO"]
   }
-}
-
-// A TypeScript type can hold any of these, as a name or in a string.
-const typescript_words: List<Text> = [
-  "to",
-  "from",
-  "and",
-  "with",
-  "as",
-  "expected",
-  "found",
-  "type",
-  "aka",
-  "\"a to b\"",
-  "\"it's \\\" (\"",
-  "\"x' is not assignable to type 'y\"",
-  "\"Argument of type 'x' is not assignable to parameter of type 'y'\"",
-  "'a to b'",
-  "`x' is not assignable to type '$\{string}`",
-  "`cannot convert x from 'a' to 'b'`",
-  "`cannot use x (value of type y) as z`",
-  "`can't compare a with b`",
-]
-
-// In each of these, WORD is one of those, and ONE and TWO are types.
-const typescript_forms: List<Text> = [
-  "\{ WORD: ONE; to: TWO; }",
-  "(from: ONE, WORD: TWO) => void",
-  "[WORD: ONE, and: TWO]",
-  "WORD | ONE | WORD | TWO",
-  "(x: WORD | ONE) => x is TWO",
-  "T extends WORD ? ONE : TWO",
-]
-
-const typescript_wordings: List<Text> = [
-  "Type 'LEFT' is not assignable to type 'RIGHT'.",
-  "Argument of type 'LEFT' is not assignable to parameter of type 'RIGHT'.",
-  "Type 'LEFT' is not assignable to type 'RIGHT'. Did you mean 'Box<decoy>'?",
-  "Type 'LEFT' is not assignable to type 'RIGHT' with 'exactOptionalPropertyTypes: true'.",
-  "Type error: in type 'Box<decoy>': Type 'LEFT' is not assignable to type 'RIGHT'.",
-]
-
-// Each layer is a form and a word. It puts a Box beside the layers before it.
-fn expect_only_boxes_compared(layers: [(u8, u8)]) {
-  var layout = "Box<SIDE0>"
-  for index, (form, word) in layers {
-    layout = pick(typescript_forms, form)
-      .replace("WORD", pick(typescript_words, word))
-      .replace("TWO", "Box<SIDE{index + 1}>")
-      .replace("ONE", layout)
-  }
-
-  for wording in typescript_wordings {
-    message = wording
-      .replace("LEFT", layout.replace("SIDE", "l"))
-      .replace("RIGHT", layout.replace("SIDE", "r"))
-    expect named_in("a.ts(1,2): error TS2322: {message}\n")
-      == List.filled_by(layers.size + 1, number => "1 of Box: l{number} vs r{number}")
-  }
-}
-
-test "TypeScript's two types are compared, whatever words they hold" (layers: List<(u8, u8)>) {
-  expect_only_boxes_compared(layers)
-}
-
-test "each form of a TypeScript type may hold each word" {
-  expect_only_boxes_compared([
-    (u8(each(0..typescript_forms.size)), u8(each(0..typescript_words.size))),
-  ])
-}
-
-test "a type that TypeScript cut short in a bracket or a string still ends there" {
-  ending = each("; n: \{ a...", "; n: \"a...", "; n: `a...")
-  (left, right) = ("\{ from: Box<a>; to: Box<b>{ending}", "\{ from: Box<a>; to: Box<c>{ending}")
-  expect named_in("error TS2322: Type '{left}' is not assignable to type '{right}'.\n")
-    == ["1 of Box: b vs c"]
 }

@@ -2,7 +2,7 @@
 // might go. It's looked up by the very bytes that it would replace, so no suggestion can change
 // what the text means.
 import ./notation { alias, expansion, is_plain }
-import ./tokens { Span }
+import ./spans { Span }
 
 pub type Aliases {
   pub readonly dollars: Size,

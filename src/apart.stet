@@ -1,6 +1,6 @@
 // Checks an error whose defaults have been cut out, by comparing its names before and after. It
 // knows nothing of how the cuts were chosen, so it also covers a cut that changes how text parses.
-import ./tokens { Span }
+import ./spans { Span }
 import ./tree { Id, Tree }
 
 // Says whether `after` has just the names that the cuts left, and those that differed still do.
@@ -12,16 +12,10 @@ pub fn holds(before: Tree, removed: [Span], after: Tree) -> Bool {
 fn shapes_outside(tree: Tree, spans: [Span]) -> List<Id> {
   var shapes = List<Id>()
   for node in tree.nodes {
-    if node.kind is :name and not starts_in(node.span, spans) { shapes.push(node.shape) }
+    if node.kind is :name and not node.span.starts_in(spans) { shapes.push(node.shape) }
   }
 
   shapes
-}
-
-// The spans are in order.
-pub fn starts_in(name: Span, spans: [Span]) -> Bool {
-  next = spans.get(spans.partition_point(span => span.end <= name.start))
-  next is some(span) and span.start <= name.start
 }
 
 fn stay_different(before: [Id], after: [Id]) -> Bool {

@@ -1,10 +1,9 @@
 // Removes the defaults of the names that filling changed. GCC spells out every parameter in a
 // signature, so such a name is one type with its short spelling, and needn't be kept apart from it.
-import ./apart
 import ./defaults { Table }
 import ./omit
 import ./parse
-import ./tokens { Span }
+import ./spans { Span, first_past }
 import ./tree { Id, Tree }
 
 // `values` are the parts of the text that were filled in, in order.
@@ -22,7 +21,7 @@ pub fn without_defaults(take text: List<u8>, values: [Span], known: Table) -> Li
 
 // A name that's wholly inside a value is as the compiler wrote it.
 fn was_changed(name: Span, values: [Span]) -> Bool {
-  value = values.get(values.partition_point(span => span.end <= name.start)) else return false
+  value = first_past(name.start, values) else return false
   value.start < name.end and (name.start < value.start or value.end < name.end)
 }
 
@@ -39,7 +38,7 @@ fn Part.shorter(self, known: Table) -> Part? {
 
   var is_changed = List<Bool>()
   for index, id in all {
-    if not apart.starts_in(tree.nodes[id].span, cut.removed) { is_changed.push(@is_changed[index]) }
+    if not tree.nodes[id].span.starts_in(cut.removed) { is_changed.push(@is_changed[index]) }
   }
 
   if name_spans(cut.text).size != is_changed.size { return none }

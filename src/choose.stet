@@ -1,5 +1,6 @@
 // Decides which pieces deserve an alias. This only affects how well an error reads.
-import ./tokens { Span }
+import ./spans { Span }
+import ./tokens
 import ./tree { Id, Tree }
 
 // A shorter piece is quicker to read than to look up.

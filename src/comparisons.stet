@@ -4,7 +4,8 @@ import ./message { Line, Message }
 import ./partners { Side }
 import ./quotes
 import ./sentence { Sentence }
-import ./tokens { Span }
+import ./spans { Span }
+import ./tokens
 import ./tree { Id, Tree }
 import ./wordings
 

@@ -2,7 +2,8 @@
 //
 //     std::vector<T, Allocator = std::allocator<T>>
 import ./parse
-import ./tokens { Span }
+import ./spans { Span }
+import ./tokens
 import ./tree { Id, Tree }
 
 type Term = token(List<u8>) | parameter(Size)

@@ -2,7 +2,8 @@
 import ./brackets { blank }
 import ./clauses { Clause, Entry }
 import ./file_names
-import ./tokens { Span }
+import ./spans { Span }
+import ./tokens
 
 // The names that are filled in, each with the position of its entry.
 pub type Chosen = Map<List<u8>, Size>

@@ -12,7 +12,8 @@
 // - `with_line_numbers` keeps `--fill` out of one. C++ has `N/2`, `b?N:2` and `N.size`, so there it
 //   takes both a dot and a line number.
 import ./quotes
-import ./tokens { Span }
+import ./spans { Span }
+import ./tokens
 
 const position_bytes = ascii_set("0123456789:")
 const msvc_position_bytes = ascii_set("0123456789,")

@@ -7,7 +7,8 @@ import ./entries { Chosen }
 import ./lines
 import ./message
 import ./quotes
-import ./tokens { Span }
+import ./spans { Span }
+import ./tokens
 
 const max_growth = 10  // how many times as long filling may make a quoted text
 
@@ -35,9 +36,7 @@ fn quoted_texts(text: [u8]) -> List<Span> {
     body = text[line.body.start..line.body.end]
     offset = lines.message_start(body, line.role) else continue
     shift = line.body.start + offset
-    for span in quotes.in_line(body[offset..]) {
-      found.push(Span { start: span.start + shift, end: span.end + shift })
-    }
+    for span in quotes.in_line(body[offset..]) { found.push(span.moved(shift)) }
   }
 
   found

@@ -29,8 +29,7 @@ pub fn LoneBounds.set_aside(edit self, edit view: View, edit tree: Tree, pair: P
     place: pair.place,
   }
 
-  is_inner = @outermost.last() is some(outer)
-    and tree.nodes[outer.left].span.start <= span.start < tree.nodes[outer.left].span.end
+  is_inner = @outermost.last() is some(outer) and span.starts_in([tree.nodes[outer.left].span])
   if not is_inner { @outermost.push(plain) }
   plain
 }

@@ -1,8 +1,9 @@
 // One error, with its lines and the type names in them.
 import ./lines { Role }
 import ./parse
+import ./spans { Span }
 import ./stamps
-import ./tokens { Span }
+import ./tokens
 import ./tree { Id, Tree }
 
 pub data Line {

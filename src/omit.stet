@@ -4,7 +4,7 @@
 // so do names with different heads or different lists of arguments.
 import ./defaults { Table }
 import ./message { Message }
-import ./tokens { Span }
+import ./spans { Span }
 import ./tree { Id, Tree }
 
 // A name as it looks, apart from spacing: its head and the shapes of its arguments.

@@ -1,7 +1,8 @@
 // Finds the bracketed names in a line. It never fails: brackets that don't pair up are plain text,
 // and any whole names between them are still found.
 import ./file_names
-import ./tokens { Span }
+import ./spans { Span }
+import ./tokens
 import ./tree { Id, Kind, Tree }
 
 // A bracket that isn't closed yet. Its commas and groups are at the ends of the parser's lists.

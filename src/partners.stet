@@ -4,7 +4,8 @@
 import ./bounds
 import ./fields
 import ./message { Line }
-import ./tokens { Span }
+import ./spans { Span }
+import ./tokens
 import ./tree { Id, Tree }
 
 // Some of a line's names, in order. A listed wording also gives the extent of the type they're in.

@@ -1,8 +1,8 @@
 // Finds the qualified names in a line, such as `std::byte`, `java.util.Map` or just `Key`. What's
 // in a string or a file name isn't one, and nor is what follows `::` or a dot.
-import ./apart
 import ./file_names
-import ./tokens { Kind, Span }
+import ./spans { Span, span_around }
+import ./tokens { Kind }
 
 type Token { kind: Kind, span: Span }
 
@@ -13,9 +13,7 @@ pub fn in_line(line: [u8], bracketed: [Span], quoted: [Span]) -> List<Span> {
   var names = List<Span>()
   for index, token in found {
     if token.kind is not :word or line[token.span.start].is_digit() { continue }
-    if continues_name(line, found[..index], token) or apart.starts_in(token.span, paths) {
-      continue
-    }
+    if continues_name(line, found[..index], token) or token.span.starts_in(paths) { continue }
 
     var last = index
     while last + 2 < found.size
@@ -34,9 +32,9 @@ pub fn in_line(line: [u8], bracketed: [Span], quoted: [Span]) -> List<Span> {
 fn tokens_of(line: [u8], bracketed: [Span], quoted: [Span]) -> List<Token> {
   var found = List<Token>(), at = 0
   while at < line.size {
-    type_end = end_around(bracketed, at) else end_around(quoted, at)
-    token = match type_end {
-      some(end) => token_in_type(line[..end], at)
+    in_type = span_around(at, bracketed) else span_around(at, quoted)
+    token = match in_type {
+      some(span) => token_in_type(line[..span.end], at)
       none => tokens.token_at(line, at, in_type: false)
     }
 
@@ -58,12 +56,6 @@ fn token_in_type(text: [u8], at: Size) -> tokens.Token {
   }
 
   tokens.token_at(text, at, in_type: true)
-}
-
-// Returns the end of the span that `at` is in.
-fn end_around(spans: [Span], at: Size) -> Size? {
-  span = try spans.get(spans.partition_point(each => each.end <= at))
-  if span.start <= at { span.end } else { none }
 }
 
 fn continues_name(line: [u8], before: [Token], word: Token) -> Bool {

@@ -13,8 +13,8 @@
 //
 // They share tokens.stet's measures of a curly mark, a string and a lifetime, which the parser uses
 // to read a bracketed name.
-import ./apart
-import ./tokens { Span }
+import ./spans { Span }
+import ./tokens
 
 const octal_digits = ascii_set("01234567")
 const blank: u8 = '_'  // stands for a byte that mustn't be read as a mark or a word
@@ -83,7 +83,7 @@ pub fn around_types(line: [u8], bracketed: [Span]) -> List<Span> {
     end = tokens.token_at(line, at, in_type: false).end
     mark = Span { start: at, end }
     if line[at] == '\'' {
-      is_inner = outside_strings[at] != '\'' or apart.starts_in(mark, bracketed)
+      is_inner = outside_strings[at] != '\'' or mark.starts_in(bracketed)
       if is_inner or is_lifetime_or_apostrophe(previous, after: line[end..]) { kept[at] = blank }
     }
 

@@ -2,7 +2,8 @@
 // each name is a single byte, strings have no words, and every quotation mark is `'`.
 import ./message { Line }
 import ./quotes
-import ./tokens { Span }
+import ./spans { Span }
+import ./tokens
 import ./tree { Id, Tree }
 
 const blank: u8 = '_'  // stands for a name

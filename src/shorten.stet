@@ -8,8 +8,8 @@ import ./defaults { Table }
 import ./message { Message }
 import ./notation
 import ./omit
+import ./spans { Span }
 import ./strip
-import ./tokens { Span }
 import ./tree { Id, Tree }
 
 // The output is laid out before the aliases are chosen, since they depend on all that it shows.
@@ -138,10 +138,7 @@ fn draft(tree: Tree, segments: [Segment], choice: Choice) -> Draft {
     match segment {
       :line(span, pieces) | :quoted(span, pieces) => {
         shift = text.size - span.start
-        for part in choice.spans_in(tree, pieces) {
-          parts.push(Span { start: part.start + shift, end: part.end + shift })
-        }
-
+        for part in choice.spans_in(tree, pieces) { parts.push(part.moved(shift)) }
         text.extend(tree.slice(span))
       }
       :added(bytes) => text.extend(bytes)

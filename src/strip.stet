@@ -1,6 +1,5 @@
 // Removes the given prefixes from an error's bracketed names, except where two qualified names
 // would end up looking alike.
-import ./apart
 import ./clashes { Form, Request }
 import ./lines
 import ./message { Line, Message }
@@ -9,7 +8,8 @@ import ./prefixes
 import ./qualified
 import ./quotes
 import ./sentence
-import ./tokens { Span }
+import ./spans { Span }
+import ./tokens
 import ./tree { Id, Tree }
 import ./wordings
 
@@ -107,7 +107,7 @@ fn mentions(parsed: Message) -> List<Mention> {
       none => Mention { name: tree.slice(span), brackets: :absent }
     }
 
-    if apart.starts_in(span, changeable) { mention.changeable = span }
+    if span.starts_in(changeable) { mention.changeable = span }
     found.push(mention)
   }
 
@@ -136,8 +136,8 @@ fn types_in(tree: Tree, line: Line, bracketed: [Span]) -> List<Span> {
   compared = compared_types(tree, line)
   qualified.in_line(body, names, quoted).filter_map(name => {
     span = name.moved(line.body.start)
-    is_type = apart.starts_in(span, bracketed)
-      or apart.starts_in(span, compared)
+    is_type = span.starts_in(bracketed)
+      or span.starts_in(compared)
       or (name.start >= offset and may_be_type(body, name, quoted))
     if is_type { span } else { none }
   })
@@ -155,7 +155,7 @@ fn compared_types(tree: Tree, line: Line) -> List<Span> {
 
 // Outside brackets, most words are the compiler's own. javac and Go don't quote their types.
 fn may_be_type(line: [u8], name: Span, quoted: [Span]) -> Bool {
-  if not quoted.is_empty() { return apart.starts_in(name, quoted) }
+  if not quoted.is_empty() { return name.starts_in(quoted) }
   line[name.start..name.end].any(byte => byte is not 'a'..='z')
 }
 

@@ -1,12 +1,5 @@
 // Divides one line of a message into tokens. Any bytes will do, so a log needn't be UTF-8.
-
-pub data Span { start: Size, end: Size } where start <= end
-
-pub fn Span.size(self) -> Size { @end - @start }
-
-pub fn Span.moved(self, distance: Int) -> Span {
-  Span { start: @start + distance, end: @end + distance }
-}
+import ./spans { Span }
 
 pub type Kind =
   | word

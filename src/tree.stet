@@ -1,6 +1,7 @@
 // The type names of one error. Nodes are in a flat list, each after its children, so that nothing
 // needs recursion and names can nest to any depth.
-import ./tokens { Span }
+import ./spans { Span }
+import ./tokens
 
 // A position in `Tree.nodes`.
 pub type Id = Size

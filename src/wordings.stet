@@ -2,7 +2,8 @@
 // Each `text` here is that of a Sentence.
 import ./quotes
 import ./sentence { Sentence }
-import ./tokens { Span }
+import ./spans { Span }
+import ./tokens
 
 // Where a wording was found, and its two types, each with any aka that follows it.
 pub data Sides { start: Size, left: Span, right: Span }

@@ -1,9 +1,10 @@
-// Checks an error whose defaults have been cut out, by comparing its names before and after. It
+// Checks an error that has lost defaults or prefixes, by comparing its names before and after. It
 // knows nothing of how the cuts were chosen, so it also covers a cut that changes how text parses.
 import ./spans { Span }
 import ./tree { Id, Tree }
 
 // Says whether `after` has just the names that the cuts left, and those that differed still do.
+// `removed` are the cuts that may take whole names with them, which a prefix never does.
 pub fn holds(before: Tree, removed: [Span], after: Tree) -> Bool {
   stay_different(shapes_outside(before, removed), shapes_outside(after, []))
 }

@@ -3,6 +3,7 @@
 import ./changed
 import ./clauses { Clause }
 import ./defaults { Table }
+import ./edits { Edit, apply }
 import ./entries { Chosen }
 import ./lines
 import ./message
@@ -11,8 +12,6 @@ import ./spans { Span }
 import ./tokens
 
 const max_growth = 10  // how many times as long filling may make a quoted text
-
-type Edit { span: Span, text: List<u8> }
 
 pub fn error(text: [u8], known: Table) -> List<u8> {
   var edits = List<Edit>()
@@ -133,30 +132,4 @@ fn spans_once_filled(found: [Use]) -> List<Span> {
   }
 
   spans
-}
-
-spec fn with_edits(text: [u8], edits: [Edit]) -> [u8] {
-  last = edits.last() else return text
-  if last.span.end > text.size { return text }
-  with_edits(text[..last.span.start], edits[..edits.size - 1]) + last.text + text[last.span.end..]
-}
-
-// The edits are in order, and don't overlap.
-fn apply(text: [u8], edits: [Edit]) -> List<u8> {
-  // No other byte is lost, repeated or moved.
-  claim result == with_edits(text, edits)
-
-  var edited = List<u8>(), at = 0
-  for index, change in edits {
-    invariant every end in at..=text.size {
-      with_edits(text[..end], edits[..index]) == edited + text[at..end]
-    }
-
-    edited.extend(text[at..change.span.start])
-    edited.extend(change.text)
-    at = change.span.end
-  }
-
-  edited.extend(text[at..])
-  edited
 }

@@ -3,6 +3,7 @@
 // It's enough to keep names apart one level at a time. If different arguments stay different, then
 // so do names with different heads or different lists of arguments.
 import ./defaults { Table }
+import ./edits { Shorter }
 import ./message { Message }
 import ./spans { Span }
 import ./tree { Id, Tree }
@@ -105,25 +106,15 @@ spec fn holds_defaults(tree: Tree, known: Table, span: Span) -> Bool {
   }
 }
 
-// The text around some spans, which are in order.
-pub spec fn around(text: [u8], spans: [Span]) -> [u8] {
-  last = spans.last() else return text
-  if last.end > text.size { return text }
-  around(text[..last.start], spans[..spans.size - 1]) + text[last.end..]
-}
-
-// An error's text without its defaults, and where they were.
-pub data Shorter { text: List<u8>, removed: List<Span> }
-
-// Says whether this is the error's text, less some arguments that the table calls defaults.
-pub spec fn Shorter.only_lacks_defaults(self, tree: Tree, known: Table) -> Bool {
-  @text == around(tree.text, @removed)
-    and every span in @removed { holds_defaults(tree, known, span) }
+// Says whether `shorter` is the error's text, less some arguments that the table calls defaults.
+pub spec fn only_lacks_defaults(shorter: Shorter, tree: Tree, known: Table) -> Bool {
+  shorter.text == edits.around(tree.text, shorter.removed)
+    and every span in shorter.removed { holds_defaults(tree, known, span) }
 }
 
 // Returns none if there are no defaults to remove.
 pub fn without_defaults(parsed: Message, known: Table) -> Shorter? {
-  claim if result is some(shorter) { shorter.only_lacks_defaults(parsed.tree, known) }
+  claim if result is some(shorter) { only_lacks_defaults(shorter, parsed.tree, known) }
 
   if known.is_empty() or parsed.has_colored_name() { return none }
 
@@ -144,11 +135,11 @@ pub fn without_defaults_of(
   known: Table,
   is_picked: fn(Id) -> Bool,
 ) -> Shorter? {
-  claim if result is some(shorter) { shorter.only_lacks_defaults(tree, known) }
+  claim if result is some(shorter) { only_lacks_defaults(shorter, tree, known) }
 
   removed = defaults_in(tree, roots, known, is_picked)
   if removed.is_empty() { return none }
-  Shorter { text: cut_out(tree.text, removed), removed }
+  Shorter { text: edits.cut_out(tree.text, removed), removed }
 }
 
 // Finds the arguments to remove, in order.
@@ -166,23 +157,6 @@ fn defaults_in(tree: Tree, roots: [Id], known: Table, is_picked: fn(Id) -> Bool)
 
   found.sort_by_int(span => span.start)
   found
-}
-
-pub fn cut_out(text: [u8], spans: [Span]) -> List<u8> {
-  claim result == around(text, spans)
-
-  var kept = List<u8>(), at = 0
-  for index, span in spans {
-    invariant every end in at..=text.size {
-      around(text[..end], spans[..index]) == kept + text[at..end]
-    }
-
-    kept.extend(text[at..span.start])
-    at = span.end
-  }
-
-  kept.extend(text[at..])
-  kept
 }
 
 // The `vector` in `Outer<T>::vector<…>` isn't the one that the table means.

@@ -5,6 +5,7 @@ import ./choose { Choice }
 import ./comparisons
 import ./contrast { Contrast, Difference }
 import ./defaults { Table }
+import ./edits { Shorter }
 import ./message { Message }
 import ./notation
 import ./omit
@@ -48,7 +49,7 @@ spec fn is_printing_of(output: [u8], source: [u8]) -> Bool {
 
 // The same, for `source` as it is, or once it has lost some prefixes.
 spec fn is_stripped_printing_of(output: [u8], source: [u8], given: [Text]) -> Bool {
-  is_printing_of(output, source) or any shorter: omit.Shorter {
+  is_printing_of(output, source) or any shorter: Shorter {
     strip.only_lacks_prefixes(shorter, source, given) and is_printing_of(output, shorter.text)
   }
 }
@@ -57,8 +58,8 @@ pub fn error(text: [u8], known: Table, given: [Text] = []) -> List<u8> {
   claim if known.is_empty() and given.is_empty() { is_printing_of(result, text) }
   claim if known.is_empty() { is_stripped_printing_of(result, text, given) }
   claim if message.read(text) returns original {
-    is_stripped_printing_of(result, text, given) or any shorter: omit.Shorter {
-      shorter.only_lacks_defaults(original.tree, known)
+    is_stripped_printing_of(result, text, given) or any shorter: Shorter {
+      omit.only_lacks_defaults(shorter, original.tree, known)
         and is_stripped_printing_of(result, shorter.text, given)
         and if message.read(shorter.text) returns reread {
           apart.holds(original.tree, shorter.removed, reread.tree)
@@ -82,7 +83,7 @@ fn stripped(take parsed: Message, given: [Text]) -> List<u8> {
   claim is_stripped_printing_of(result, (old parsed).tree.text, given)
 
   // Nothing is stripped without the check that different types stay apart.
-  claim is_printing_of(result, (old parsed).tree.text) or any shorter: omit.Shorter {
+  claim is_printing_of(result, (old parsed).tree.text) or any shorter: Shorter {
     strip.only_lacks_prefixes(shorter, (old parsed).tree.text, given)
       and is_printing_of(result, shorter.text)
       and if message.read(shorter.text) returns reread {

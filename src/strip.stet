@@ -1,9 +1,9 @@
 // Removes the given prefixes from an error's bracketed names, except where two qualified names
 // would end up looking alike.
 import ./clashes { Form, Request }
+import ./edits { Shorter }
 import ./lines
 import ./message { Line, Message }
-import ./omit { Shorter }
 import ./prefixes
 import ./qualified
 import ./quotes
@@ -19,7 +19,7 @@ spec fn is_prefix_at(text: [u8], span: Span, given: [Text]) -> Bool {
 
 // Says whether `shorter` is `text`, less one or more of the given prefixes.
 pub spec fn only_lacks_prefixes(shorter: Shorter, text: [u8], given: [Text]) -> Bool {
-  shorter.text == omit.around(text, shorter.removed)
+  shorter.text == edits.around(text, shorter.removed)
     and not shorter.removed.is_empty()
     and every span in shorter.removed { is_prefix_at(text, span, given) }
 }
@@ -32,7 +32,7 @@ pub fn without_prefixes(parsed: Message, given: [Text]) -> Shorter? {
 
   removed = prefixes_in(parsed, given)
   if removed.is_empty() { return none }
-  Shorter { text: omit.cut_out(parsed.tree.text, removed), removed }
+  Shorter { text: edits.cut_out(parsed.tree.text, removed), removed }
 }
 
 // Finds the prefixes to remove, in order.

@@ -3,21 +3,21 @@
 // differ.
 
 // A qualified name as it looks. Any arguments that it has make no difference.
-pub data Form { name: List<u8>, has_brackets: Bool }
+pub data QualifiedForm { name: List<u8>, has_brackets: Bool }
 
 // A name in the error, and what it would look like without its prefix.
-pub data Request { whole: Form, short: Form }
+pub data PrefixRequest { whole: QualifiedForm, short: QualifiedForm }
 
-spec fn shown(request: Request, contested: Set<Form>) -> Form {
+spec fn shown(request: PrefixRequest, contested: Set<QualifiedForm>) -> QualifiedForm {
   if contested.has(request.short) { request.whole } else { request.short }
 }
 
-spec fn has_rival(one: Request, requests: [Request]) -> Bool {
+spec fn has_rival(one: PrefixRequest, requests: [PrefixRequest]) -> Bool {
   any other in requests { other.short == one.short and other.whole != one.whole }
 }
 
 // Returns the forms that no name may be stripped to.
-pub fn among(requests: [Request]) -> Set<Form> {
+pub fn among(requests: [PrefixRequest]) -> Set<QualifiedForm> {
   require every request in requests {
     request.short == request.whole or request.short.name.size < request.whole.name.size
   }
@@ -59,10 +59,10 @@ pub fn among(requests: [Request]) -> Set<Form> {
 }
 
 // Finds the short forms that different names have in common.
-fn wanted_twice(requests: [Request]) -> Set<Form> {
+fn wanted_twice(requests: [PrefixRequest]) -> Set<QualifiedForm> {
   claim every one in requests { result.has(one.short) == has_rival(one, requests) }
 
-  var firsts = Map<Form, Size>(), found = Set<Form>()
+  var firsts = Map<QualifiedForm, Size>(), found = Set<QualifiedForm>()
   for index, request in requests {
     invariant every form, at in firsts { at < index and requests[at].short == form }
     invariant every i in 0..index {

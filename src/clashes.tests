@@ -1,8 +1,8 @@
 // Each name has a `|` in front of its short form, if it has one.
 fn as_shown(names: Str) -> Text {
-  requests = names.words().map(name => Request {
-    whole: Form { name: name.replace("|", "").bytes, has_brackets: false },
-    short: Form { name: (name.cut('|').1 else name).bytes, has_brackets: false },
+  requests = names.words().map(name => PrefixRequest {
+    whole: QualifiedForm { name: name.replace("|", "").bytes, has_brackets: false },
+    short: QualifiedForm { name: (name.cut('|').1 else name).bytes, has_brackets: false },
   })
 
   contested = among(requests)

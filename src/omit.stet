@@ -9,18 +9,18 @@ import ./spans { Span }
 import ./tree { Id, Tree }
 
 // A name as it looks, apart from spacing: its head and the shapes of its arguments.
-type Form { head: List<u8>, arguments: List<Id> }
+type BracketedForm { head: List<u8>, arguments: List<Id> }
 
 // A name in the error, and what it would look like without its defaults.
-type Request { whole: Form, short: Form }
+type DefaultsRequest { whole: BracketedForm, short: BracketedForm }
 
-spec fn shown(request: Request, is_granted: Bool) -> Form {
+spec fn shown(request: DefaultsRequest, is_granted: Bool) -> BracketedForm {
   if is_granted { request.short } else { request.whole }
 }
 
 // Says which names may take their short forms. The first name to ask for a form gets it, unless
 // another name already looks like that.
-fn grant(requests: [Request]) -> List<Bool> {
+fn grant(requests: [DefaultsRequest]) -> List<Bool> {
   claim result.size == requests.size
 
   // Names that looked different still do.
@@ -40,7 +40,7 @@ fn grant(requests: [Request]) -> List<Bool> {
     }
   }
 
-  var owners = Map<Form, Size>()
+  var owners = Map<BracketedForm, Size>()
   for index, request in requests {
     invariant every form, owner in owners { owner < index and requests[owner].whole == form }
     invariant every i in 0..index { owners.has(requests[i].whole) }
@@ -65,15 +65,15 @@ fn grant(requests: [Request]) -> List<Bool> {
 
 // Returns the shapes of the names that may lose some arguments.
 fn granted_shapes(tree: Tree, known: Table) -> Set<Id> {
-  var shapes = List<Id>(), requests = List<Request>()
+  var shapes = List<Id>(), requests = List<DefaultsRequest>()
   for id, node in tree.nodes {
     if node.kind is not :name or node.shape != id { continue }
 
     head = tree.head_of(id)
     arguments = node.children.map(child => tree.nodes[child].shape)
-    short = Form { head, arguments: arguments[..known.needed_count(tree, id)] }
+    short = BracketedForm { head, arguments: arguments[..known.needed_count(tree, id)] }
     shapes.push(id)
-    requests.push(Request { whole: Form { head, arguments }, short })
+    requests.push(DefaultsRequest { whole: BracketedForm { head, arguments }, short })
   }
 
   var granted = Set<Id>()

@@ -1,6 +1,6 @@
 // Removes the given prefixes from an error's bracketed names, except where two qualified names
 // would end up looking alike.
-import ./clashes { Form, Request }
+import ./clashes { PrefixRequest, QualifiedForm }
 import ./edits { Shorter }
 import ./lines
 import ./message { Line, Message }
@@ -42,7 +42,7 @@ fn prefixes_in(parsed: Message, given: [Text]) -> List<Span> {
   named = mentions(parsed) + colored_mentions(parsed)
   arrays = Set.of(named.filter(each => each.brackets is :array).map(each => copy each.last_word()))
 
-  var spans = List<Span>(), requests = List<Request>()
+  var spans = List<Span>(), requests = List<PrefixRequest>()
   for mention in named {
     invariant every span in spans {
       span.size() == 0 or is_prefix_at(parsed.tree.text, span, given)
@@ -59,9 +59,9 @@ fn prefixes_in(parsed: Message, given: [Text]) -> List<Span> {
     // `X[3]` is both a bracketed name and a use of the type X, so it makes all the Xs one kind.
     has_brackets = mention.brackets is :arguments and not arrays.has(mention.last_word())
     spans.push(prefix)
-    requests.push(Request {
-      whole: Form { name: mention.name, has_brackets },
-      short: Form { name: mention.name[prefix.size()..], has_brackets },
+    requests.push(PrefixRequest {
+      whole: QualifiedForm { name: mention.name, has_brackets },
+      short: QualifiedForm { name: mention.name[prefix.size()..], has_brackets },
     })
   }
 

@@ -1,12 +1,14 @@
 // Works out which names have to keep their prefixes, so that different types stay apart. Unlike
 // with defaults, neither of two names gets the short form, since the prefixes are where they
 // differ.
+import ./spans { Span }
 
 // A qualified name as it looks. Any arguments that it has make no difference.
 pub data QualifiedForm { name: List<u8>, has_brackets: Bool }
 
-// A name in the error, and what it would look like without its prefix.
-pub data PrefixRequest { whole: QualifiedForm, short: QualifiedForm }
+// A name in the error, and what it would look like without its prefix. If it has none that may go,
+// the two forms are the same.
+pub data PrefixRequest { whole: QualifiedForm, short: QualifiedForm, prefix: Span? = none }
 
 spec fn shown(request: PrefixRequest, contested: Set<QualifiedForm>) -> QualifiedForm {
   if contested.has(request.short) { request.whole } else { request.short }

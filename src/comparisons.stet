@@ -92,18 +92,16 @@ fn read_sides(tree: Tree, line: Line, gaps: [Words]) -> Reading {
   }
 
   said = sentence.of(tree, line)
-  listed = wordings.sides_in(said)
+  listed = wordings.find(tree, said)
   sides: List<List<Id>> = match listed {
-    some(known) => [said.names_in(known.left), said.names_in(known.right)]
+    some(known) => [known.left, known.right]
     none => split_at_pivots(line.names, gaps)
   }
 
   typedefs = names_before_akas(said)
   Reading {
     sides: sides.map(side => side.filter(id => not typedefs.has(id))),
-    extents: listed.map(
-      known => (said.source_of(tree, known.left), said.source_of(tree, known.right))
-    ),
+    extents: listed?.extents,
     has_plain_side: sides.size == 1 and compares_an_aka(said),
   }
 }

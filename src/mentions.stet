@@ -80,14 +80,14 @@ fn types_in(tree: Tree, line: Line, bracketed: [Span]) -> List<Span> {
   })
 }
 
-// Finds A and B, if the line has one of the listed wordings.
+// Finds A and B, if the line has one of the listed wordings. Unlike comparisons.stet, this reads a
+// line that has no bracketed name too, so it looks for a keyword in the whole line.
 fn compared_types(tree: Tree, line: Line) -> List<Span> {
   plain = tokens.without_colors(tree.slice(line.body)).lower_ascii()
   if not plain.words().any(wordings.is_keyword) { return [] }
 
-  said = sentence.of(tree, line)
-  sides = wordings.sides_in(said) else return []
-  [said.source_of(tree, sides.left), said.source_of(tree, sides.right)]
+  (left, right) = wordings.find(tree, sentence.of(tree, line))?.extents else return []
+  [left, right]
 }
 
 // Outside brackets, most words are the compiler's own. javac and Go don't quote their types.

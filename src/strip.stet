@@ -2,10 +2,11 @@
 // would end up looking alike.
 import ./clashes { PrefixRequest, QualifiedForm }
 import ./edits { Shorter }
-import ./mentions
+import ./mentions { Mention }
 import ./message { Message }
 import ./prefixes
 import ./spans { Span }
+import ./tree { Tree }
 
 spec fn is_prefix_at(text: [u8], span: Span, given: [Text]) -> Bool {
   span.end < text.size and any prefix in given { prefix.bytes == text[span.start..span.end] }
@@ -36,34 +37,34 @@ fn prefixes_in(parsed: Message, given: [Text]) -> List<Span> {
   named = mentions.in_error(parsed)
   arrays = Set.of(named.filter(each => each.brackets is :array).map(each => copy each.last_word()))
 
-  var spans = List<Span>(), requests = List<PrefixRequest>()
+  var requests = List<PrefixRequest>()
   for mention in named {
-    invariant every span in spans {
-      span.size() == 0 or is_prefix_at(parsed.tree.text, span, given)
-    }
-
-    prefix = match mention.changeable {
-      some(span) => Span {
-        start: span.start,
-        end: span.start + prefixes.longest(given, parsed.tree.slice(span)),
-      }
-      none => Span { start: 0, end: 0 }
-    }
+    prefix = prefix_of(mention, parsed.tree, given)
+    size = prefix?.size() else 0
 
     // `X[3]` is both a bracketed name and a use of the type X, so it makes all the Xs one kind.
     has_brackets = mention.brackets is :arguments and not arrays.has(mention.last_word())
-    spans.push(prefix)
     requests.push(PrefixRequest {
       whole: QualifiedForm { name: mention.name, has_brackets },
-      short: QualifiedForm { name: mention.name[prefix.size()..], has_brackets },
+      short: QualifiedForm { name: mention.name[size..], has_brackets },
+      prefix,
     })
   }
 
   contested = clashes.among(requests)
   var found = List<Span>()
-  for index, span in spans {
-    if span.size() > 0 and not contested.has(requests[index].short) { found.push(span) }
+  for request in requests {
+    if request.prefix is some(prefix) and not contested.has(request.short) { found.push(prefix) }
   }
 
   found
+}
+
+// Returns none if the name has none of the prefixes, or may not change.
+fn prefix_of(mention: Mention, tree: Tree, given: [Text]) -> Span? {
+  claim if result is some(span) { is_prefix_at(tree.text, span, given) }
+
+  name = try mention.changeable
+  size = prefixes.longest(given, tree.slice(name))
+  if size == 0 { none } else { Span { start: name.start, end: name.start + size } }
 }

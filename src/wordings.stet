@@ -4,9 +4,14 @@ import ./quotes
 import ./sentence { Sentence }
 import ./spans { Span }
 import ./tokens
+import ./tree { Id, Tree }
 
-// Where a wording was found, and its two types, each with any aka that follows it.
-pub data Sides { start: Size, left: Span, right: Span }
+// A wording's two types, each with any aka that follows it: their names, and where they are in the
+// error.
+pub data Listed { left: [Id], right: [Id], extents: (Span, Span) }
+
+// Where a wording and its two types are in a Sentence.
+type Sides { start: Size, left: Span, right: Span }
 
 // These wordings go `OPENING A LINK B`. The others also quote an expression or a signature.
 table Frame        | opening: Str                                 | link: Str {
@@ -30,10 +35,17 @@ const keywords: List<Text> = [
 pub fn is_keyword(word: [u8]) -> Bool { keywords.any(keyword => word == keyword.bytes) }
 
 // One wording may seem to be inside an expression or a type of another, so the first one counts.
-pub fn sides_in(said: Sentence) -> Sides? {
+pub fn find(tree: Tree, said: Sentence) -> Listed? {
+  from said
+
   var found = Frame.all.filter_map(frame => framed(said, frame))
   if (cannot_use(said.text) else cannot_convert(said.text)) is some(sides) { found.push(sides) }
-  found.min_by(sides => sides.start)
+  first = try found.min_by(sides => sides.start)
+  Listed {
+    left: said.names_in(first.left),
+    right: said.names_in(first.right),
+    extents: (said.source_of(tree, first.left), said.source_of(tree, first.right)),
+  }
 }
 
 fn framed(said: Sentence, frame: Frame) -> Sides? {

@@ -52,9 +52,7 @@ fn filter(take input: io.Reader, known: Table, options: Options) {
   io.with_stdout(print => {
     var errors = Splitter.new(options.fill)
     each_whole_line(edit input, line => {
-      for finished in errors.push(line) {
-        if not finished.is_empty() { print(rewritten(finished, known, options)) }
-      }
+      for finished in errors.push(line) { print(rewritten(finished, known, options)) }
     })
 
     for finished in errors.finish() { print(rewritten(finished, known, options)) }

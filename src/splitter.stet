@@ -9,96 +9,151 @@ import ./stamps
 const max_lines = 1000
 
 pub type Splitter {
-  fills: Bool,  // whether the errors will be filled
-  held: List<u8> = [],
-  undecided: List<u8> = [],  // the last line, if only the next can show whether it's source code
-  undecided_role: Role = :detail,  // what that line is if it isn't
-  lead_in: Size? = none,  // where the lines begin that may turn out to belong to the next error
-  last_was_progress: Bool = false,
-  outside_lines: Size? = 0,  // how many lines are held, or none if they're an error
+  fills: Bool,          // whether the errors will be filled
+  held: List<u8> = [],  // the lines of the piece that isn't finished yet
+  holding: Holding = :other_text(0),
   trailing_lines: Size = 0,  // how many have come since the last headline, lead-in or note
+  lead_in: Size? = none,     // where the lines begin that may turn out to belong to the next error
+  last_was_progress: Bool = false,
+  undecided: Undecided? = none,
+}
+
+type Holding = error | other_text(line_count: Size)
+
+// The last line, if only the next can show whether it's source code, and its role if it isn't.
+type Undecided { line: List<u8>, role: Role }
+
+// Each is an error, or some text outside any error.
+pub type Pieces = List<List<u8>>
+
+spec fn joined(pieces: Pieces) -> [u8] { pieces.flat_map(piece => piece) }
+
+// All that has been pushed, and hasn't been returned.
+spec fn Splitter.unfinished(self) -> [u8] {
+  if @undecided is some(last) { @held + last.line } else { @held }
 }
 
 pub fn Splitter.new(fills: Bool = false) -> Splitter { Splitter { fills } }
 
-// Takes a line with its line break, and returns the errors that it completes. Either may be empty.
-pub fn Splitter.push(edit self, line: [u8]) -> [List<u8>; 2] {
+// Takes a line with its line break, and returns the pieces that it finishes. There may be two,
+// since it also decides the line before it.
+pub fn Splitter.push(edit self, line: [u8]) -> Pieces {
   // No byte is lost, repeated or moved.
-  claim result[0] + result[1] + @held + @undecided == old @held + old @undecided + line
+  claim joined(result) + @unfinished() == (old self).unfinished() + line
 
+  var finished = Pieces()
   body = stamps.strip(line)
-  first = @decide(next_body: body)
+  @decide(edit finished, next_body: body)
   role = lines.role_of(body)
   if @depends_on_next(line, role) {
-    @undecided.extend(line)
-    @undecided_role = role
-    return [first, []]
+    @undecided = Undecided { line, role }
+  } else {
+    @add(edit finished, line, role)
   }
 
-  [first, @add(line, role)]
+  finished
 }
 
-// Returns the errors that are left at the end of the log.
-pub fn Splitter.finish(take self) -> [List<u8>; 2] {
-  claim result[0] + result[1] == old @held + old @undecided
+// Returns the pieces that are left at the end of the log.
+pub fn Splitter.finish(take self) -> Pieces {
+  claim joined(result) == (old self).unfinished()
 
-  first = @decide(next_body: [])
-  [first, @held]
+  var finished = Pieces()
+  @decide(edit finished, next_body: [])
+  if not @held.is_empty() { finished.push(@held) }
+  finished
 }
-
-fn Splitter.counted_lines(self) -> Size { @outside_lines else @trailing_lines }
 
 // Says whether it matters that the next line may show this one to be source code.
 fn Splitter.depends_on_next(self, line: [u8], role: Role) -> Bool {
   match role {
     :lead_in => true
     :headline => not lines.starts_with_location(stamps.strip(line))
-    :note if @outside_lines is none => not lines.starts_with_location(stamps.strip(line))
+    :note if @holding is :error => not lines.starts_with_location(stamps.strip(line))
     // Cut off from its underline, source code would be shortened or filled.
     _ => @counted_lines() == max_lines - 1
       and (not message.read(line).names().is_empty() or (@fills and fill.would_change(line)))
   }
 }
 
-fn Splitter.decide(edit self, next_body: [u8]) -> List<u8> {
-  claim result + @held == old @held + old @undecided and @undecided.is_empty()
+// Adds the undecided line, if there is one.
+fn Splitter.decide(edit self, edit finished: Pieces, next_body: [u8]) {
+  claim joined(finished) + @held == joined(old finished) + (old self).unfinished()
+  claim @undecided is none
 
-  if @undecided.is_empty() { return [] }
-  line = replace(edit @undecided, [])
+  last = @undecided.take() else return
   is_underlined = lines.is_underlined_by(next_body)
-  @add(line, if is_underlined { :excerpt } else { @undecided_role }, is_underlined)
+  @add(edit finished, last.line, if is_underlined { :excerpt } else { last.role }, is_underlined)
 }
 
-fn Splitter.add(edit self, line: [u8], role: Role, is_underlined: Bool = false) -> List<u8> {
-  claim result + @held == old @held + line
+fn Splitter.add(
+  edit self,
+  edit finished: Pieces,
+  line: [u8],
+  role: Role,
+  is_underlined: Bool = false,
+) {
+  claim joined(finished) + @held == joined(old finished) + old @held + line
 
   start = @held.size
   @held.extend(line)
-  finished_size = match role {
-    :headline => @lead_in else start
+  own_end = @end_shown_by(role, start)
+  @track_context(role, start)
+  @count_line(role, start)
+  if (own_end else @end_at_limit(is_underlined)) is some(end) { finished.push(@release(end)) }
+}
+
+// Finds where the piece ends, if its newest line shows that. That line begins at `start`.
+fn Splitter.end_shown_by(self, role: Role, start: Size) -> Size? {
+  match role {
+    :headline => {
+      next_error = @lead_in else start
+      if next_error > 0 { next_error } else { none }
+    }
     // One such line may just have landed in the middle of an error, in a parallel build.
     :progress if start == 0 or @last_was_progress => @held.size
-    :note | :detail if start == 0 and not stamps.strip(line).any(byte => byte is '<' | '[') =>
+    :note | :detail if start == 0 and not stamps.strip(@held).any(byte => byte is '<' | '[') =>
       @held.size
-    :lead_in | :excerpt | :label | :progress | :note | :detail => 0
+    :lead_in | :excerpt | :label | :progress | :note | :detail => none
   }
+}
 
+// Remembers what `end_shown_by` will need to know about the lines before the next one.
+fn Splitter.track_context(edit self, role: Role, start: Size) {
   @last_was_progress = role is :progress
   @lead_in = match role {
     :lead_in => @lead_in else start
-    :excerpt | :label | :progress if finished_size == 0 => @lead_in
-    _ => none
+    :excerpt | :label | :progress => @lead_in
+    :headline | :note | :detail => none
   }
+}
 
-  begins_error = start == 0 and role is :headline | :lead_in
-  @outside_lines = if begins_error { none } else { @outside_lines.map(count => count + 1) }
+// Trailing lines are counted in other text too, since a lead-in there may come to begin an error.
+fn Splitter.count_line(edit self, role: Role, start: Size) {
   @trailing_lines = if role is :headline | :lead_in | :note { 0 } else { @trailing_lines + 1 }
+  if start == 0 and role is :headline | :lead_in {
+    @holding = :error
+  } else if @holding is :other_text(count) {
+    @holding = :other_text(count + 1)
+  }
+}
 
-  if finished_size > 0 { return @release(finished_size) }
-  if @counted_lines() < max_lines or is_underlined { return [] }
+fn Splitter.counted_lines(self) -> Size {
+  match @holding {
+    :error => @trailing_lines
+    :other_text(count) => count
+  }
+}
 
-  // Text outside any error stops short of a lead-in, whose headline may be still to come.
-  @release(if @outside_lines is not none and @lead_in is some(at) { at } else { @held.size })
+// Finds where the piece ends, if it has reached the limit. Source code waits for its underline.
+fn Splitter.end_at_limit(self, is_underlined: Bool) -> Size? {
+  if @counted_lines() < max_lines or is_underlined { return none }
+
+  match @holding {
+    :error => @held.size
+    // It stops short of a lead-in, whose headline may be still to come.
+    :other_text(_) => @lead_in else @held.size
+  }
 }
 
 // Returns the first `size` bytes that are held. Any that are left begin an error.
@@ -106,7 +161,7 @@ fn Splitter.release(edit self, size: Size) -> List<u8> {
   claim result + @held == old @held
 
   rest = @held.split_off(size)
-  @outside_lines = if rest.is_empty() { 0 } else { none }
+  @holding = if rest.is_empty() { :other_text(0) } else { :error }
   if @lead_in is not none {
     @lead_in = if rest.is_empty() { none } else { 0 }
   }

@@ -2,7 +2,7 @@ fn split(log: Str) -> List<Text> {
   var splitter = Splitter.new(), errors = List<List<u8>>()
   for line in log.bytes.split_inclusive('\n') { errors.extend(splitter.push(line)) }
   errors.extend(splitter.finish())
-  errors.filter(error => not error.is_empty()).map(error => error.utf8_lossy())
+  errors.map(error => error.utf8_lossy())
 }
 
 fn splits_into(errors: [Str]) {

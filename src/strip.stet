@@ -39,6 +39,10 @@ fn prefixes_in(parsed: Message, given: [Text]) -> List<Span> {
 
   var requests = List<PrefixRequest>()
   for mention in named {
+    invariant every request in requests {
+      if request.prefix is some(span) { is_prefix_at(parsed.tree.text, span, given) }
+    }
+
     prefix = prefix_of(mention, parsed.tree, given)
     size = prefix?.size() else 0
 

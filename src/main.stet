@@ -7,7 +7,7 @@ import ./defaults { Table }
 import ./fill
 import ./prefixes
 import ./shorten
-import ./splitter { Splitter }
+import ./splitter { Pieces, Splitter }
 
 // Shortens the nested type names in a compiler's errors.
 data Options {
@@ -50,12 +50,14 @@ fn rewritten(error: [u8], known: Table, options: Options) -> List<u8> {
 
 fn filter(take input: io.Reader, known: Table, options: Options) {
   io.with_stdout(print => {
-    var errors = Splitter.new(options.fill)
+    var errors = Splitter.new(options.fill), finished = Pieces()
     each_whole_line(edit input, line => {
-      for finished in errors.push(line) { print(rewritten(finished, known, options)) }
+      errors.push(line, edit finished)
+      for error in finished { print(rewritten(error, known, options)) }
+      finished.clear()
     })
 
-    for finished in errors.finish() { print(rewritten(finished, known, options)) }
+    for error in errors.finish() { print(rewritten(error, known, options)) }
   })
 }
 

@@ -28,20 +28,20 @@ pub type Pieces = List<List<u8>>
 
 spec fn joined(pieces: Pieces) -> [u8] { pieces.flat_map(piece => piece) }
 
-// All that has been pushed, and hasn't been returned.
+// All that has been pushed, and isn't in a finished piece.
 spec fn Splitter.unfinished(self) -> [u8] {
   if @undecided is some(last) { @held + last.line } else { @held }
 }
 
 pub fn Splitter.new(fills: Bool = false) -> Splitter { Splitter { fills } }
 
-// Takes a line with its line break, and returns the pieces that it finishes. There may be two,
-// since it also decides the line before it.
-pub fn Splitter.push(edit self, line: [u8]) -> Pieces {
+// Takes a line with its line break, and adds the pieces that it finishes to `finished`. There may
+// be two, since it also decides the line before it. The list is the caller's, so that one can be
+// reused for every line.
+pub fn Splitter.push(edit self, line: [u8], edit finished: Pieces) {
   // No byte is lost, repeated or moved.
-  claim joined(result) + @unfinished() == (old self).unfinished() + line
+  claim joined(finished) + @unfinished() == joined(old finished) + (old self).unfinished() + line
 
-  var finished = Pieces()
   body = stamps.strip(line)
   @decide(edit finished, next_body: body)
   role = lines.role_of(body)
@@ -50,8 +50,6 @@ pub fn Splitter.push(edit self, line: [u8]) -> Pieces {
   } else {
     @add(edit finished, line, role)
   }
-
-  finished
 }
 
 // Returns the pieces that are left at the end of the log.

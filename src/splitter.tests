@@ -1,6 +1,6 @@
 fn split(log: Str) -> List<Text> {
   var splitter = Splitter.new(), errors = List<List<u8>>()
-  for line in log.bytes.split_inclusive('\n') { errors.extend(splitter.push(line)) }
+  for line in log.bytes.split_inclusive('\n') { splitter.push(line, edit errors) }
   errors.extend(splitter.finish())
   errors.map(error => error.utf8_lossy())
 }
@@ -82,7 +82,9 @@ type Piece { start: Size, end: Size, ready_at: Size }
 fn pieces_of(kinds: [Kind], stamp: Str) -> List<Piece> {
   var splitter = Splitter.new(), found = List<(List<u8>, Size)>()
   for index, kind in kinds {
-    for text in splitter.push("{stamp}{kind.line}\n") { found.push((text, index + 1)) }
+    var finished = Pieces()
+    splitter.push("{stamp}{kind.line}\n", edit finished)
+    for text in finished { found.push((text, index + 1)) }
   }
 
   for text in splitter.finish() { found.push((text, kinds.size)) }

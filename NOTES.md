@@ -4,6 +4,8 @@
 There are none.
 
 ## Rules that must always hold
+The known limits in README.md say where the program still falls short of these.
+
 1. Two different types never shorten to the same text within one error, and stripping never hides
    that two bracketed names come from different namespaces.
 2. Every alias is defined once in its error, before it's used, and expands to exactly what it

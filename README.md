@@ -1,21 +1,23 @@
 # typetrim
 
-Shortens the enormous type names in a build log. It removes default arguments, gives recurring
-pieces short aliases, and says where two compared types differ. It reads `Name<…>` and `Name[…]`,
-and knows how GCC, Clang, MSVC, rustc, javac, Go and TypeScript word their errors.
+typetrim makes a failed build's log easier to read, when its type names are long enough to fill a
+screen. It removes default arguments, gives recurring pieces short aliases, and says where two
+compared types differ. It reads names of the forms `Name<…>` and `Name[…]`, and knows how GCC,
+Clang, MSVC, rustc, javac, Go and TypeScript word their errors.
 
-Build it with `stet release -o out/typetrim`, and then give it a log or a pipe:
+## Shortening a log
+From this folder, build the program and run it on the sample log:
 
+    stet release -o out/typetrim
     out/typetrim --defaults tables/cpp.txt examples/gcc.log
-    make 2>&1 | out/typetrim --defaults tables/cpp.txt
 
-The first command turns this
+The sample log has this error:
 
     a.cpp:9:8: error: cannot convert ‘std::map<std::basic_string<char>, std::vector<long int, std::allocator<long int> > >’ to ‘std::map<std::basic_string<char>, std::vector<int, std::allocator<int> > >’
         9 |   save(index);
           |        ^~~~~
 
-into this:
+typetrim prints it like this:
 
     let $1 = std::basic_string<char>
     a.cpp:9:8: error: cannot convert ‘std::map<$1, std::vector<long int> >’ to ‘std::map<$1, std::vector<int> >’
@@ -23,15 +25,80 @@ into this:
           |        ^~~~~
       differs in argument 1 of std::vector: long int vs int
 
+Three things have changed:
+
+- Each `std::allocator<…>` has gone, because the table says that it's a vector's default.
+- The `let` line defines an alias. Wherever this error has `$1`, the compiler wrote
+  `std::basic_string<char>`. Each error has its own aliases, so the next one's `$1` may mean something
+  else.
+- The `differs` line says where the two types part ways. As the vector's first argument, one
+  has `long int` and the other has `int`.
+
+You can also pipe a build into it, and read the errors while the build runs:
+
+    make 2>&1 | out/typetrim --defaults tables/cpp.txt
+
+Turn the compiler's colors off, since typetrim doesn't shorten a name that has a color code in it.
+
+## Options
+    typetrim [OPTIONS] [FILE]
+
+typetrim reads FILE, or standard input if FILE is `-` or is left out. It writes to standard output.
+
+| Option | What it does |
+|-|-|
+| `-d`, `--defaults TABLE` | Removes the default arguments that TABLE lists. It can be given more than once. |
+| `-f`, `--fill` | Puts the values of GCC's `[with …]` clauses into their signatures. |
+| `-s`, `--strip PREFIX` | Removes a namespace, such as `std::`, from bracketed names. It can be given more than once. |
+| `-h`, `--help` | Lists the options. |
+
 It exits with 0 whatever the log says, and with 2 for a wrong option, a bad table, a file that it
 can't read or output that it can't write. To keep a build's own exit code, use your shell's
 `set -o pipefail`.
 
-It does more with the compiler's colors off.
+## Tables of defaults
+A table says which arguments are defaults, and without one, no argument is removed. The folder
+tables/ has a table for C++ and one for Rust, and you can write your own. Each line is like a
+template's declaration:
+
+    # A default can use the parameters before it.
+    std::vector<T, A = std::allocator<T>>
+    Generator[Yield, Send = None, Return = None]
+
+The name has to be spelled as the compiler spells it. If compilers write a default in several ways,
+give the name a line for each. Spacing doesn't matter, and nor do `class` and `struct`.
+
+## Which types are compared
+Comparisons are found by their wording. One that typetrim doesn't know may be missed, or paired
+wrongly. In each of these wordings, only A and B are compared, even if one has no brackets:
+
+- `could not convert EXPRESSION from A to B`, and likewise with `cannot convert`
+- `SIGNATURE: cannot convert argument N from A to B`
+- `cannot convert A to B for argument N to SIGNATURE`
+- `cannot use EXPRESSION (… of … type A) as B …`
+- `can't compare A with B`
+- `comparison between distinct pointer types A and B`
+- `invalid ‘static_cast’ from type A to type B`, likewise with C++'s other named casts, and
+  `invalid cast from type A to type B`
+- `incomparable types: A and B`
+- `Type A is not assignable to type B`, whatever words A and B hold, and likewise
+  `Argument of type A is not assignable to parameter of type B`
+
+Elsewhere it goes by words such as "expected … found" or "convert … to", and compares the names on
+either side of them. When a type is followed by `{aka …}` or `(aka …)`, the type inside the aka is
+compared in its place. A name that isn't compared is shortened like any other text of its error.
+
+Where just one side has rustc's `(dyn … + 'static)`, with any lifetime, the sides are lined up as if it
+were a plain `dyn …`, and both are printed as they came. The lifetime is only named if nothing else
+differs.
+
+The fields of TypeScript's objects are paired by name, in any order, ignoring `?` and `readonly`. A
+field with no partner gets no `differs` line, and a function's parameters go by position. Where an
+object is an argument, as in `Box<{ … }>`, and its fields don't line up, the line quotes them all.
 
 ## Filling in GCC's `[with …]` clauses
-GCC prints a signature with its parameters' names, and gives their values afterwards. `--fill`, or
-`-f`, puts the values in. Along with `--defaults tables/cpp.txt`, it turns this
+GCC prints a signature with its parameters' names, and gives their values afterwards. `--fill` puts
+the values in. Along with `--defaults tables/cpp.txt`, it turns this
 
     ‘void std::vector<_Tp, _Alloc>::push_back(const value_type&) [with _Tp = Pkg; _Alloc = std::allocator<Pkg>; value_type = Pkg]’
 
@@ -59,8 +126,8 @@ lines. A text isn't filled if it has a color code, a malformed entry or unbalanc
 would get over ten times as long. The sign in `(N > 3)` counts as a bracket.
 
 ## Stripping namespaces
-`--strip PREFIX`, or `-s`, can be given more than once, in any order. `-s std:: -s std::__cxx11::`
-turns this
+`--strip` removes the prefixes that you give it, in any order. For example,
+`-s std:: -s std::__cxx11::` turns this
 
     ‘std::map<std::__cxx11::basic_string<char>, std::byte>’
 
@@ -90,7 +157,8 @@ Filling and the removal of defaults come first, so tables keep their full spelli
 `differs` lines are worked out from the shorter text.
 
 ## Stamped logs
-A line may have one of these stamps at its very start, followed by one space or the line's end:
+Build services often put a time in front of each line. A line may have one of these stamps at its very
+start, followed by one space or the line's end:
 
 - `[   12s]`, with any number of spaces
 - `#8 12.34`
@@ -122,44 +190,21 @@ like the start of a new log. Text outside any error is likewise taken 1,000 line
 There's one exception. If the 1,000th line may be source code, typetrim waits for the next. If that
 one underlines it, they're printed together, so that the code isn't shortened or filled.
 
-## Which types are compared
-Comparisons are found by their wording. One that typetrim doesn't know may be missed, or paired
-wrongly. In each of these wordings, only A and B are compared, even if one has no brackets:
-
-- `could not convert EXPRESSION from A to B`, and likewise with `cannot convert`
-- `SIGNATURE: cannot convert argument N from A to B`
-- `cannot convert A to B for argument N to SIGNATURE`
-- `cannot use EXPRESSION (… of … type A) as B …`
-- `can't compare A with B`
-- `comparison between distinct pointer types A and B`
-- `invalid ‘static_cast’ from type A to type B`, likewise with C++'s other named casts, and
-  `invalid cast from type A to type B`
-- `incomparable types: A and B`
-- `Type A is not assignable to type B`, whatever words A and B hold, and likewise
-  `Argument of type A is not assignable to parameter of type B`
-
-Elsewhere it goes by words such as "expected … found" or "convert … to", and compares the names on
-either side of them. When a type is followed by `{aka …}` or `(aka …)`, the type inside the aka is
-compared in its place. A name that isn't compared is shortened like any other text of its error.
-
-Where just one side has rustc's `(dyn … + 'static)`, with any lifetime, the sides are lined up as if it
-were a plain `dyn …`, and both are printed as they came. The lifetime is only named if nothing else
-differs.
-
-The fields of TypeScript's objects are paired by name, in any order, ignoring `?` and `readonly`. A
-field with no partner gets no `differs` line, and a function's parameters go by position. Where an
-object is an argument, as in `Box<{ … }>`, and its fields don't line up, the line quotes them all.
-
-## Tables of defaults
-`--defaults TABLE`, or `-d`, can be given more than once. Without it, no argument is removed.
-tables/ has one for C++ and one for Rust. Each line is like a template's declaration:
-
-    # A default can use the parameters before it.
-    std::vector<T, A = std::allocator<T>>
-    Generator[Yield, Send = None, Return = None]
-
-The name has to be spelled as the compiler spells it. If compilers write a default in several ways,
-give the name a line for each. Spacing doesn't matter, and nor do `class` and `struct`.
+## Known limits
+- `--strip` rewrites some text that isn't a type: the code that GCC suggests under an excerpt, as in
+  `static_cast<db::Id>`, a file name that it doesn't recognize, as in `#include<app.h>`, and source
+  code behind MSBuild's `1>`.
+- `--fill` fills a member that has a parameter's name, so `c.size()` may become `c.3()`. It may also
+  mix two lines of a table, so that names with different arguments come out the same.
+- A `differs` line may blame Rust's `'_`, which is only a lifetime that rustc left out. It may also
+  compare the operands of `[]`, which were never meant to match.
+- An alias may hide the mismatch if it's behind javac's `CAP#1`, in a type that GCC wraps over
+  several lines, or in a wording that typetrim doesn't know. A wrapped type may also get a wrong
+  `differs` line.
+- A label under an excerpt may move away from its pointer, if it's one space from the label before it.
+- A map whose key is a local class, such as `f()::Key`, keeps its defaults.
+- In a headline like `error[E0271]: expected A, found B`, the code in brackets passes for a compared
+  name. So a part that A and B share may miss its alias.
 
 ## What's proved, and what's tested
 The proofs and the check are about one error at a time, and about bytes, color codes included.
@@ -169,7 +214,7 @@ output are only tested.
 With `--fill`, "the error" means the text after filling. Filling itself removes the defaults of the
 names that it changes, and the rules and the check below don't cover those cuts.
 
-Proved:
+These things are proved:
 - An error's output starts with one `let` line for each alias, numbered from 1. No text gets two
   aliases, and a definition uses only those above it. Each alias expands to exactly what it replaced,
   and no other text looks like one, even if the error has a `$1` of its own. Choosing the pieces, and
@@ -194,14 +239,15 @@ Proved:
   to stay. Finding the uses and entries, picking every name that can go, and writing the filled text
   are only tested.
 
-Checked on every error that loses an argument or a prefix:
+This is checked on every error that loses an argument or a prefix:
 - Different bracketed names, at any depth, never shorten to the same text. The cut text is parsed
   again, and if two have become alike, the error keeps its defaults. The same is then done for its
   prefixes. It's proved that neither step skips this check, and that it compares every pair that it's
   given. That it's given all the names, and told rightly which are alike, is only tested. **The check
   doesn't cover types without brackets,** such as `a::Key` and `Key`.
 
-Only tested, with examples, generated types and jumbled text. REVIEWS.md has the known exceptions.
+These things are only tested, with examples, generated types and jumbled text. **The known limits
+above are exceptions to them.**
 - File names, line numbers, source excerpts, progress lines and broken names are printed as they
   came, even where the same text is shortened elsewhere in the error. That includes the numbered
   lines in GCC's `-fanalyzer` warnings, with any options.

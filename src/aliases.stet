@@ -71,8 +71,10 @@ fn Aliases.abbreviate(self, text: [u8], whole: Span, parts: [Span]) -> List<u8> 
     at = part.end
   }
 
-  // The rest of the text has nothing like an alias in it, so it reads back as itself.
+  // The rest of the text has nothing like an alias in it.
   proof notation.part_is_plain(text, at, whole.end, @dollars)
+
+  // So it reads back as itself.
   proof notation.plain_reads_back(out, text[at..whole.end], @dollars, @meanings)
   out.extend(text[at..whole.end])
   out

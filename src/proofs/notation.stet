@@ -23,7 +23,6 @@ pub proof fn plain_reads_back(printed: [u8], plain: [u8], dollars: Int, meanings
     plain_reads_back(printed, shorter, dollars, meanings)
     whole = printed + plain
     at = digits_start(whole)
-    prove not is_alias_at(plain, at - printed.size, dollars)
 
     // An alias can't straddle the join, since `printed` ends with a digit and not a dollar sign.
     prove not is_alias_at(whole, at, dollars)
